@@ -1,0 +1,78 @@
+// Exact tests on points. Every decision about what lies where is made here, with no rounding, for
+// any coordinates that fit in an Int. "Left" and "counterclockwise" suppose that y points up.
+
+import big
+import hint
+
+// Points are ordered by x, and then by y.
+pub data Point { x: Int, y: Int }
+
+pub Point is Ordered
+
+pub type Turn = left | straight | right
+
+// Twice the triangle's area, which is negative if it winds clockwise.
+pub spec fn double_area(a: Point, b: Point, c: Point) -> Int {
+  (b.x - a.x) * (c.y - a.y) - (b.y - a.y) * (c.x - a.x)
+}
+
+// Which way a path from a to b has to turn to reach c.
+pub fn turn(a: Point, b: Point, c: Point) -> Turn {
+  claim (result == :left) == (double_area(a, b, c) > 0)
+  claim (result == :right) == (double_area(a, b, c) < 0)
+
+  run_to_b = b.x.checked_sub(a.x) else return turn_of_distant_points(a, b, c)
+  rise_to_b = b.y.checked_sub(a.y) else return turn_of_distant_points(a, b, c)
+  run_to_c = c.x.checked_sub(a.x) else return turn_of_distant_points(a, b, c)
+  rise_to_c = c.y.checked_sub(a.y) else return turn_of_distant_points(a, b, c)
+  leftward = i128(run_to_b) * rise_to_c
+  rightward = i128(rise_to_b) * run_to_c
+  if leftward > rightward { :left } else if leftward < rightward { :right } else { :straight }
+}
+
+// Points that are 2^63 or more apart have products that overflow even an i128.
+fn turn_of_distant_points(a: Point, b: Point, c: Point) -> Turn {
+  claim (result == :left) == (double_area(a, b, c) > 0)
+  claim (result == :right) == (double_area(a, b, c) < 0)
+
+  hint.no_inline()
+  leftward = difference(b.x, a.x).mul(difference(c.y, a.y))
+  rightward = difference(b.y, a.y).mul(difference(c.x, a.x))
+  order = leftward.compare(rightward)
+  if order > 0 { :left } else if order < 0 { :right } else { :straight }
+}
+
+fn difference(a: Int, b: Int) -> big.Integer {
+  claim result.value() == a - b
+
+  big.Integer.from_int(a).sub(big.Integer.from_int(b))
+}
+
+// Whether a point is inside a counterclockwise triangle, or on its outline.
+pub fn triangle_holds(a: Point, b: Point, c: Point, point: Point) -> Bool {
+  turn(c, a, point) != :right and turn(a, b, point) != :right and turn(b, c, point) != :right
+}
+
+// Scores a triangle from 0 if it's flat to 0.75 if it's equilateral, as the squared sine of its
+// smallest angle. This is rounded, so it may rank triangles but must not decide if one is allowed.
+pub fn shape_score(a: Point, b: Point, c: Point) -> F64 {
+  cross = span(a.x, b.x) * span(a.y, c.y) - span(a.y, b.y) * span(a.x, c.x)
+  ab = squared_distance(a, b)
+  bc = squared_distance(b, c)
+  ca = squared_distance(c, a)
+
+  // The smallest angle is between the two longest sides.
+  cross * cross / max(ab * bc, max(bc * ca, ca * ab))
+}
+
+// This is rounded, like shape_score.
+pub fn squared_distance(a: Point, b: Point) -> F64 {
+  run = span(a.x, b.x)
+  rise = span(a.y, b.y)
+  run * run + rise * rise
+}
+
+// Subtracts before it rounds, so that a small shape far from the origin keeps its proportions.
+fn span(from: Int, to: Int) -> F64 {
+  if to.checked_sub(from) is some(exact) { F64(exact) } else { F64(to) - F64(from) }
+}
