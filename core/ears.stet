@@ -1,0 +1,99 @@
+// Cuts an outline into triangles by snipping off ears, the best-shaped first.
+//
+// An ear is a convex corner whose triangle holds no other point, even on its outline. Counting the
+// outline is what copes with straight runs: no cut passes over a vertex, so no flat loop is left.
+
+import ./geometry { Point, shape_score, triangle_holds }
+import ./mesh { Mesh }
+import ./outline { Outline }
+
+// A convex corner that's waiting to be tried. It's out of date if the corner has been queued again
+// or snipped since, which changes the corner's version.
+data Candidate { score: F64, corner: Int, version: Int }
+
+type Clipper {
+  outline: Outline,
+  obstacles: List<Point>,
+  candidates: Heap<Candidate>,
+  versions: List<Int>,
+  corners_left: Int,
+  mesh: Mesh,
+}
+
+pub fn clip(take outline: Outline) -> Mesh {
+  var clipper = Clipper.new(outline)
+  while clipper.candidates.pop(is_better) is some(candidate) {
+    // A corner that fails is dropped. A point in its triangle can't be snipped away while the
+    // triangle stands, so the corner needs another try only when it gets a new neighbor.
+    is_current = candidate.version == clipper.versions[candidate.corner]
+    if is_current and clipper.is_ear(candidate.corner) { clipper.snip(candidate.corner) }
+  }
+
+  if clipper.corners_left != 0 { panic("every loop that doesn't cross itself has an ear") }
+  take clipper.mesh
+}
+
+fn is_better(a: Candidate, b: Candidate) -> Bool { a.score > b.score }
+
+fn Clipper.new(take outline: Outline) -> Clipper {
+  size = outline.corners.size
+  var clipper = Clipper {
+    obstacles: find_obstacles(outline),
+    outline,
+    candidates: Heap(),
+    versions: List.filled(size, 0),
+    corners_left: size,
+    mesh: Mesh { triangles: [] },
+  }
+
+  for corner in 0..size { clipper.queue(corner) }
+  clipper
+}
+
+// If a corner's triangle holds any other points, the one farthest from the cut has a corner that
+// isn't convex. Snipping only narrows corners, so the convex ones never have to be looked for.
+fn find_obstacles(outline: Outline) -> List<Point> {
+  var obstacles = List<Point>()
+  for corner in 0..outline.corners.size {
+    if not outline.is_convex(corner) { obstacles.push(outline.point(corner)) }
+  }
+
+  obstacles
+}
+
+fn Clipper.queue(edit self, corner: Int) {
+  @versions[corner] += 1
+  if not @outline.is_convex(corner) { return }
+  (a, b, c) = @outline.triangle_at(corner)
+  candidate = Candidate { score: shape_score(a, b, c), corner, version: @versions[corner] }
+  @candidates.push(candidate, is_better)
+}
+
+fn Clipper.is_ear(self, corner: Int) -> Bool {
+  (a, b, c) = @outline.triangle_at(corner)
+  @outline.is_convex(corner) and not @obstacles.any(point => {
+    triangle_holds(a, b, c, point) and point != a and point != b and point != c
+  })
+}
+
+fn Clipper.snip(edit self, ear: Int) {
+  tip = @outline.corners[ear]
+  before = @outline.corners[tip.previous]
+  after = @outline.corners[tip.next]
+  @mesh.triangles.push([before.vertex, tip.vertex, after.vertex])
+
+  is_last_of_loop = after.next == tip.previous
+  if is_last_of_loop {
+    for corner in [tip.previous, ear, tip.next] { @retire(corner) }
+  } else {
+    @retire(ear)
+    @outline.link(tip.previous, tip.next)
+    @queue(tip.previous)
+    @queue(tip.next)
+  }
+}
+
+fn Clipper.retire(edit self, corner: Int) {
+  @versions[corner] += 1
+  @corners_left -= 1
+}

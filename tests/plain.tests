@@ -1,0 +1,79 @@
+// Slow, obvious geometry that judges the package's answers, and shares no code with it. It's for
+// small coordinates. A polygon is a list of rings, of which the first is the boundary.
+
+import earclip { Mesh }
+
+pub type Spot = (Int, Int)
+pub type Ring = List<Spot>
+pub type Segment = (Spot, Spot)
+
+pub fn cross(a: Spot, b: Spot, c: Spot) -> Int {
+  (b.0 - a.0) * (c.1 - a.1) - (b.1 - a.1) * (c.0 - a.0)
+}
+
+pub fn dot(a: Spot, b: Spot, c: Spot) -> Int {
+  (b.0 - a.0) * (c.0 - a.0) + (b.1 - a.1) * (c.1 - a.1)
+}
+
+pub fn edges_of(ring: [Spot]) -> List<Segment> {
+  List.filled_by(ring.size, i => (ring[i], ring[(i + 1) % ring.size])).filter(((a, b)) => a != b)
+}
+
+pub fn double_area(ring: [Spot]) -> Int { edges_of(ring).sum(((a, b)) => cross((0, 0), a, b)) }
+
+// Whether a spot is on the segment from a to b, and isn't one of its ends.
+pub fn is_within(a: Spot, b: Spot, spot: Spot) -> Bool {
+  cross(a, b, spot) == 0 and dot(spot, a, b) < 0
+}
+
+// The edges of a ring, cut at each of the spots that they pass through.
+pub fn pieces_of(ring: [Spot], spots: [Spot]) -> List<Segment> {
+  var pieces = List<Segment>()
+  for (a, b) in edges_of(ring) {
+    var stops = spots.filter(spot => is_within(a, b, spot)) + [a, b]
+    stops.sort_by(spot => dot(a, b, spot))
+    stops.dedup()
+    for i in 1..stops.size { pieces.push((stops[i - 1], stops[i])) }
+  }
+
+  pieces
+}
+
+// Returns what's wrong with a mesh, or none if it's a triangulation of the polygon.
+pub fn flaw_in(mesh: Mesh, rings: [Ring]) -> Text? {
+  spots = rings.flat_map(ring => ring)
+  if mesh.triangles.any(triangle => triangle.any(vertex => not 0 <= vertex < spots.size)) {
+    return "a vertex is invented"
+  }
+
+  triangles = mesh.triangles.map(triangle => triangle.map(vertex => spots[vertex]))
+  if triangles.any(triangle => double_area(triangle) <= 0) { return "a triangle winds wrongly" }
+
+  area = double_area(rings[0]).abs() - rings[1..].sum(hole => double_area(hole).abs())
+  if triangles.sum(triangle => double_area(triangle)) != area { return "the areas differ" }
+
+  if Set.of(triangles.flat_map(triangle => triangle)) != Set.of(spots) {
+    return "a point is left out"
+  }
+
+  if not has_outline(triangles, rings) { return "the triangles don't have the polygon's outline" }
+  none
+}
+
+// Whether the triangles' sides cancel in opposite pairs, leaving just the polygon's edges. The
+// number of triangles over any spot is then the number of times that those edges wind around it.
+fn has_outline(triangles: [Ring], rings: [Ring]) -> Bool {
+  spots = rings.flat_map(ring => ring)
+  var sides = triangles.flat_map(triangle => edges_of(triangle))
+
+  // Add the edges backward, so that everything should cancel.
+  for number, ring in rings {
+    fills_left = (double_area(ring) > 0) == (number == 0)
+    for (a, b) in pieces_of(ring, spots) {
+      sides.push(if fills_left { (b, a) } else { (a, b) })
+    }
+  }
+
+  distinct = Set.of(sides)
+  distinct.size == sides.size and sides.all(((a, b)) => distinct.has((b, a)))
+}

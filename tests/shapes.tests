@@ -1,0 +1,78 @@
+import earclip { Mesh }
+import ./plain { Ring, Spot, cross, dot, flaw_in }
+
+fn mesh_of(ring: [Spot]) -> Mesh { earclip.triangulate(ring, spot => spot) }
+
+const comb: Ring = [(0, 0), (10, 0), (10, 9), (8, 9), (7, 2), (5, 8), (3, 1), (2, 9), (0, 7)]
+const notch_on_diagonal: Ring = [(0, 0), (4, 0), (4, 4), (2, 2), (0, 4)]
+const runs_on_every_side: Ring = [(0, 0), (1, 0), (2, 0), (3, 0), (2, 1), (1, 2), (0, 3), (0, 1)]
+const thin_fan: Ring = [(0, 0), (10, 0), (20, 0), (30, 0), (40, 0), (20, 1)]
+
+data Pin { name: Text, east: u16, north: u16 }
+
+test "vertices can be of any type" {
+  pins = [
+    Pin { name: "gate", east: 0, north: 0 },
+    Pin { name: "well", east: 9, north: 0 },
+    Pin { name: "barn", east: 0, north: 9 },
+  ]
+
+  mesh = earclip.triangulate(pins, pin => (pin.east, pin.north))
+  expect mesh.triangles.size == 1
+  expect mesh.triangles[0].map(vertex => pins[vertex].name).sorted() == ["barn", "gate", "well"]
+}
+
+test "concave shapes and straight runs are filled, using every vertex" {
+  ring = each(comb, notch_on_diagonal, runs_on_every_side, thin_fan)
+  mesh = mesh_of(ring)
+  expect mesh.triangles.size == ring.size - 2
+  expect flaw_in(mesh, [ring]) is none
+}
+
+test "a long diamond is cut across its waist, wherever its list starts" {
+  diamond: Ring = [(0, 0), (10, -1), (20, 0), (10, 1)]
+  start = each(0..4)
+  ring = diamond[start..] + diamond[..start]
+  expect mesh_of(ring).triangles
+    .all(triangle => triangle.count(vertex => ring[vertex].0 == 10) == 2)
+}
+
+test "each triangle is the best-shaped ear that's left" {
+  expect takes_best_ears(each(comb, notch_on_diagonal, runs_on_every_side, thin_fan))
+}
+
+// Replays a mesh on its simple counterclockwise ring, and compares each snip with all the others
+// that could have been made.
+fn takes_best_ears(ring: [Spot]) -> Bool {
+  var left = copy ring
+  for triangle in mesh_of(ring).triangles {
+    ears = List
+      .filled_by(left.size, i => {
+        [left[(i + left.size - 1) % left.size], left[i], left[(i + 1) % left.size]]
+      })
+      .filter(ear => is_ear(ear, left))
+
+    taken = [ring[triangle[0]], ring[triangle[1]], ring[triangle[2]]]
+    if not ears.has(taken) { return false }
+    if ears.any(ear => smallest_angle(ear) > smallest_angle(taken) + 1e-12) { return false }
+    left.retain(spot => spot != taken[1])
+  }
+
+  true
+}
+
+fn is_ear(ear: [Spot; 3], ring: [Spot]) -> Bool {
+  [a, b, c] = ear
+  cross(a, b, c) > 0 and ring.all(spot => {
+    ear.has(spot) or cross(a, b, spot) < 0 or cross(b, c, spot) < 0 or cross(c, a, spot) < 0
+  })
+}
+
+fn smallest_angle(triangle: [Spot; 3]) -> F64 {
+  [a, b, c] = triangle
+  min(angle(a, b, c), min(angle(b, c, a), angle(c, a, b)))
+}
+
+fn angle(at: Spot, from: Spot, to: Spot) -> F64 {
+  F64(cross(at, from, to)).atan2(F64(dot(at, from, to)))
+}
