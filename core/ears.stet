@@ -4,7 +4,7 @@
 // outline is what copes with straight runs: no cut passes over a vertex, so no flat loop is left.
 
 import ./geometry { Point, shape_score, triangle_holds }
-import ./mesh { Mesh }
+import ./mesh { Mesh, MeshBuilder }
 import ./outline { Outline }
 
 // A convex corner that's waiting to be tried. It's out of date if the corner has been queued again
@@ -17,7 +17,7 @@ type Clipper {
   candidates: Heap<Candidate>,
   versions: List<Int>,
   corners_left: Int,
-  mesh: Mesh,
+  builder: MeshBuilder,
 }
 
 pub fn clip(take outline: Outline) -> Mesh {
@@ -30,7 +30,7 @@ pub fn clip(take outline: Outline) -> Mesh {
   }
 
   if clipper.corners_left != 0 { panic("every loop that doesn't cross itself has an ear") }
-  take clipper.mesh
+  (take clipper.builder).finish()
 }
 
 fn is_better(a: Candidate, b: Candidate) -> Bool { a.score > b.score }
@@ -43,7 +43,7 @@ fn Clipper.new(take outline: Outline) -> Clipper {
     candidates: Heap(),
     versions: List.filled(size, 0),
     corners_left: size,
-    mesh: Mesh { triangles: [] },
+    builder: MeshBuilder.new(),
   }
 
   for corner in 0..size { clipper.queue(corner) }
@@ -80,14 +80,16 @@ fn Clipper.snip(edit self, ear: Int) {
   tip = @outline.corners[ear]
   before = @outline.corners[tip.previous]
   after = @outline.corners[tip.next]
-  @mesh.triangles.push([before.vertex, tip.vertex, after.vertex])
-
   is_last_of_loop = after.next == tip.previous
+  base = if is_last_of_loop { after.cut } else { some(@builder.new_cut()) }
+  @builder.add([before.vertex, tip.vertex, after.vertex], [before.cut, tip.cut, base])
+
   if is_last_of_loop {
     for corner in [tip.previous, ear, tip.next] { @retire(corner) }
   } else {
     @retire(ear)
     @outline.link(tip.previous, tip.next)
+    @outline.corners[tip.previous].cut = base
     @queue(tip.previous)
     @queue(tip.next)
   }

@@ -1,6 +1,43 @@
-// The result of a triangulation.
+// The result of a triangulation, and the bookkeeping that finds which triangles share an edge.
 
 pub data Mesh {
   // Each triangle is three indexes of vertices, in counterclockwise order if y points up.
   triangles: List<[Int; 3]>,
+
+  // neighbors[t][s] is the triangle that shares side s of triangle t, or none if that side is on
+  // the boundary or on a hole. Side s runs from triangles[t][s] to triangles[t][(s + 1) % 3].
+  neighbors: List<[Int?; 3]>,
 }
+
+data Side { triangle: Int, side: Int }
+
+// A cut is a numbered segment inside the polygon, which ends up with a triangle on each side.
+// `first_sides` has, for each cut, the one of the two that was added first.
+pub type MeshBuilder { pub readonly mesh: Mesh, first_sides: List<Side?> }
+
+pub fn MeshBuilder.new() -> MeshBuilder {
+  MeshBuilder { mesh: Mesh { triangles: [], neighbors: [] }, first_sides: [] }
+}
+
+pub fn MeshBuilder.new_cut(edit self) -> Int {
+  @first_sides.push(none)
+  @first_sides.size - 1
+}
+
+// Adds a triangle, given the cut that each of its sides lies on, if any.
+pub fn MeshBuilder.add(edit self, vertices: [Int; 3], cuts: [Int?; 3]) {
+  triangle = @mesh.triangles.size
+  @mesh.triangles.push(vertices)
+  @mesh.neighbors.push([none, none, none])
+  for side in 0..3 {
+    cut = cuts[side] else continue
+    if @first_sides[cut] is some(other) {
+      @mesh.neighbors[triangle][side] = other.triangle
+      @mesh.neighbors[other.triangle][other.side] = triangle
+    } else {
+      @first_sides[cut] = Side { triangle, side }
+    }
+  }
+}
+
+pub fn MeshBuilder.finish(take self) -> Mesh { take @mesh }

@@ -3,7 +3,8 @@
 import ./geometry { Point, Turn, turn }
 
 // What has to be filled is on the left of the path from `previous` through this corner to `next`.
-pub data Corner { vertex: Int, previous: Int, next: Int }
+// The edge to `next` lies on the numbered `cut`, or on one of the polygon's edges if there's none.
+pub data Corner { vertex: Int, previous: Int, next: Int, cut: Int? = none }
 
 // `points` has a point for each of the caller's vertices, and a corner's `vertex` is an index in
 // it.

@@ -57,7 +57,17 @@ pub fn flaw_in(mesh: Mesh, rings: [Ring]) -> Text? {
   }
 
   if not has_outline(triangles, rings) { return "the triangles don't have the polygon's outline" }
+  if mesh.neighbors != neighbors_of(mesh.triangles) { return "the neighbors are wrong" }
   none
+}
+
+fn neighbors_of(triangles: [[Int; 3]]) -> List<[Int?; 3]> {
+  var owners = Map<(Int, Int), Int>()
+  for number, triangle in triangles {
+    for side in 0..3 { owners[(triangle[side], triangle[(side + 1) % 3])] = number }
+  }
+
+  triangles.map(([a, b, c]) => [owners.get((b, a)), owners.get((c, b)), owners.get((a, c))])
 }
 
 // Whether the triangles' sides cancel in opposite pairs, leaving just the polygon's edges. The

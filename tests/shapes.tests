@@ -29,6 +29,16 @@ test "concave shapes and straight runs are filled, using every vertex" {
   expect flaw_in(mesh, [ring]) is none
 }
 
+test "the halves of a square are neighbors across its diagonal, and have no others" {
+  mesh = mesh_of([(0, 0), (1, 0), (1, 1), (0, 1)])
+  for number, triangle in mesh.triangles {
+    for side in 0..3 {
+      is_diagonal = (triangle[side] - triangle[(side + 1) % 3]).abs() == 2
+      expect mesh.neighbors[number][side] == if is_diagonal { some(1 - number) } else { none }
+    }
+  }
+}
+
 test "a long diamond is cut across its waist, wherever its list starts" {
   diamond: Ring = [(0, 0), (10, -1), (20, 0), (10, 1)]
   start = each(0..4)
