@@ -3,6 +3,8 @@
 // An ear is a convex corner whose triangle holds no other point, even on its outline. Counting the
 // outline is what copes with straight runs: no cut passes over a vertex, so no flat loop is left.
 
+import ./bounds { Bounds }
+import ./box_tree { Area, BoxTree }
 import ./geometry { Point, shape_score, triangle_holds }
 import ./mesh { Mesh, MeshBuilder }
 import ./outline { Outline }
@@ -14,6 +16,7 @@ data Candidate { score: F64, corner: Int, version: Int }
 type Clipper {
   outline: Outline,
   obstacles: List<Point>,
+  obstacle_tree: BoxTree,
   candidates: Heap<Candidate>,
   versions: List<Int>,
   corners_left: Int,
@@ -37,8 +40,10 @@ fn is_better(a: Candidate, b: Candidate) -> Bool { a.score > b.score }
 
 fn Clipper.new(take outline: Outline) -> Clipper {
   size = outline.corners.size
+  obstacles = find_obstacles(outline)
   var clipper = Clipper {
-    obstacles: find_obstacles(outline),
+    obstacle_tree: BoxTree.new(obstacles, point => Bounds.of(point)),
+    obstacles,
     outline,
     candidates: Heap(),
     versions: List.filled(size, 0),
@@ -58,6 +63,7 @@ fn find_obstacles(outline: Outline) -> List<Point> {
     if not outline.is_convex(corner) { obstacles.push(outline.point(corner)) }
   }
 
+  box_tree.arrange(edit obstacles, point => point)
   obstacles
 }
 
@@ -71,7 +77,8 @@ fn Clipper.queue(edit self, corner: Int) {
 
 fn Clipper.is_ear(self, corner: Int) -> Bool {
   (a, b, c) = @outline.triangle_at(corner)
-  @outline.is_convex(corner) and not @obstacles.any(point => {
+  @outline.is_convex(corner) and not @obstacle_tree.any_in(Area.triangle(a, b, c), index => {
+    point = @obstacles[index]
     triangle_holds(a, b, c, point) and point != a and point != b and point != c
   })
 }

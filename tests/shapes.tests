@@ -29,6 +29,12 @@ test "concave shapes and straight runs are filled, using every vertex" {
   expect flaw_in(mesh, [ring]) is none
 }
 
+test "a saw with hundreds of uneven teeth is filled" {
+  teeth = List.filled_by(400, i => (400 - i, 1 + (i * i) % 37))
+  ring = teeth + [(0, 0), (401, 0)]
+  expect flaw_in(mesh_of(ring), [ring]) is none
+}
+
 test "the halves of a square are neighbors across its diagonal, and have no others" {
   mesh = mesh_of([(0, 0), (1, 0), (1, 1), (0, 1)])
   for number, triangle in mesh.triangles {

@@ -1,0 +1,43 @@
+// Upright boxes around points, for ruling out many of them at once.
+
+import ./geometry { Point, turn }
+
+// A box includes its outline.
+pub data Bounds { low: Point, high: Point }
+
+pub fn Bounds.of(point: Point) -> Bounds { Bounds { low: point, high: point } }
+
+pub fn Bounds.including(self, point: Point) -> Bounds { @union(Bounds.of(point)) }
+
+pub fn Bounds.union(self, other: Bounds) -> Bounds {
+  Bounds {
+    low: Point { x: min(@low.x, other.low.x), y: min(@low.y, other.low.y) },
+    high: Point { x: max(@high.x, other.high.x), y: max(@high.y, other.high.y) },
+  }
+}
+
+pub fn Bounds.overlaps(self, other: Bounds) -> Bool {
+  @low.x <= other.high.x
+    and other.low.x <= @high.x
+    and @low.y <= other.high.y
+    and other.low.y <= @high.y
+}
+
+pub fn Bounds.encloses(self, other: Bounds) -> Bool {
+  @low.x <= other.low.x
+    and other.high.x <= @high.x
+    and @low.y <= other.low.y
+    and other.high.y <= @high.y
+}
+
+pub fn Bounds.is_wide(self) -> Bool { i128(@high.x) - @low.x >= i128(@high.y) - @low.y }
+
+// Whether the whole box is strictly to the right of the line from a to b.
+pub fn Bounds.is_right_of(self, a: Point, b: Point) -> Bool {
+  leftmost = Point {
+    x: if b.y > a.y { @low.x } else { @high.x },
+    y: if b.x > a.x { @high.y } else { @low.y },
+  }
+
+  turn(a, b, leftmost) == :right
+}

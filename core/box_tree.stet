@@ -1,0 +1,98 @@
+// A balanced tree of boxes over a list that its user keeps, for finding the items in some area.
+
+import sorted
+import ./bounds { Bounds }
+import ./geometry { Point }
+
+const leaf_size = 8
+
+// boxes[node.number] is around all of that node's items.
+pub type BoxTree { size: Int, boxes: List<Bounds> }
+
+// A node covers the items from `start` up to `end`. The tree's shape depends only on its size, so
+// nodes are worked out on the way down, and not stored.
+data Node { number: Int, start: Int, end: Int }
+
+fn root(size: Int) -> Node { Node { number: 0, start: 0, end: size } }
+
+fn Node.is_leaf(self) -> Bool { @end - @start <= leaf_size }
+
+fn Node.halves(self) -> (Node, Node) {
+  middle = @start + (@end - @start) / 2
+  first = Node { number: 2 * @number + 1, start: @start, end: middle }
+  second = Node { number: 2 * @number + 2, start: middle, end: @end }
+  (first, second)
+}
+
+// Reorders items so that those under each node will be close together. A tree gives the same
+// answers without this, but slowly.
+pub fn arrange<T>(edit items: [T], point_of: fn(T) -> Point) {
+  node = root(items.size)
+  if node.is_leaf() { return }
+
+  var bounds = Bounds.of(point_of(items[0]))
+  for item in items { bounds = bounds.including(point_of(item)) }
+
+  (first, _) = node.halves()
+  if bounds.is_wide() {
+    sorted.select_nth(edit items, first.end, (a, b) => point_of(a).x < point_of(b).x)
+  } else {
+    sorted.select_nth(edit items, first.end, (a, b) => point_of(a).y < point_of(b).y)
+  }
+
+  arrange(edit items[..first.end], point_of)
+  arrange(edit items[first.end..], point_of)
+}
+
+pub fn BoxTree.new<T>(items: [T], bounds_of: fn(T) -> Bounds) -> BoxTree {
+  var tree = BoxTree { size: items.size, boxes: [] }
+  if not items.is_empty() { _ = tree.fit(root(items.size), items, bounds_of) }
+  tree
+}
+
+fn BoxTree.fit<T>(edit self, node: Node, items: [T], bounds_of: fn(T) -> Bounds) -> Bounds {
+  var bounds = bounds_of(items[node.start])
+  if node.is_leaf() {
+    for item in items[node.start..node.end] { bounds = bounds.union(bounds_of(item)) }
+  } else {
+    (first, second) = node.halves()
+    bounds = @fit(first, items, bounds_of).union(@fit(second, items, bounds_of))
+  }
+
+  @boxes.grow_to(node.number + 1, bounds)
+  @boxes[node.number] = bounds
+  bounds
+}
+
+// A counterclockwise triangle to search, with its outline.
+pub type Area { a: Point, b: Point, c: Point, bounds: Bounds }
+
+pub fn Area.triangle(a: Point, b: Point, c: Point) -> Area {
+  Area { a, b, c, bounds: Bounds.of(a).including(b).including(c) }
+}
+
+// Testing the sides as well as the bounds is what keeps a long, slanted sliver cheap to search.
+fn Area.meets(self, box: Bounds) -> Bool {
+  if not box.overlaps(@bounds) { return false }
+  if box.encloses(@bounds) { return true }
+  not (box.is_right_of(@a, @b) or box.is_right_of(@b, @c) or box.is_right_of(@c, @a))
+}
+
+// Tries the index of each item whose box meets the area, and of some others, until one matches.
+pub fn BoxTree.any_in(self, area: Area, matches: fn(Int) -> Bool) -> Bool {
+  @size > 0 and @any_under(root(@size), area, matches)
+}
+
+fn BoxTree.any_under(self, node: Node, area: Area, matches: fn(Int) -> Bool) -> Bool {
+  if not area.meets(@boxes[node.number]) { return false }
+  if node.is_leaf() {
+    for index in node.start..node.end {
+      if matches(index) { return true }
+    }
+
+    return false
+  }
+
+  (first, second) = node.halves()
+  @any_under(first, area, matches) or @any_under(second, area, matches)
+}

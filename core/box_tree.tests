@@ -1,0 +1,42 @@
+import random
+import ./geometry { triangle_holds, turn }
+
+fn random_point(edit rng: random.Rng) -> Point { Point { x: rng.below(30), y: rng.below(30) } }
+
+fn arranged_points(edit rng: random.Rng, count: Size) -> List<Point> {
+  var points = List.filled_by(count, _ => random_point(edit rng))
+  arrange(edit points, point => point)
+  points
+}
+
+fn tried_in(tree: BoxTree, area: Area) -> Set<Int> {
+  var tried = Set<Int>()
+  _ = tree.any_in(area, index => {
+    tried.add(index)
+    false
+  })
+
+  tried
+}
+
+test "a search tries every point in its triangle" (seed: u32, count: u8) {
+  var rng = random.new(seed)
+  points = arranged_points(edit rng, count)
+  tree = BoxTree.new(points, point => Bounds.of(point))
+  for _ in 0..10 {
+    (a, b, c) = (random_point(edit rng), random_point(edit rng), random_point(edit rng))
+    if turn(a, b, c) != :left { continue }
+    tried = tried_in(tree, Area.triangle(a, b, c))
+    for index, point in points {
+      if triangle_holds(a, b, c, point) { expect tried.has(index) }
+    }
+  }
+}
+
+test "a search along a diagonal passes over most of a grid" {
+  var points = List.filled_by(10_000, i => Point { x: i % 100, y: i / 100 })
+  arrange(edit points, point => point)
+  tree = BoxTree.new(points, point => Bounds.of(point))
+  sliver = Area.triangle(Point { x: 0, y: 0 }, Point { x: 1, y: 0 }, Point { x: 99, y: 99 })
+  expect tried_in(tree, sliver).size < 600
+}
