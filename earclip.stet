@@ -5,17 +5,21 @@ pub module
 import ./core/ears
 import ./core/geometry { Point }
 import ./core/mesh
-import ./core/outline { Outline }
+import ./core/problem
+import ./core/rings { Ring }
+import ./core/sweep
 
 pub type Mesh = mesh.Mesh
+pub type Problem = problem.Problem
 
-// Triangulates a simple polygon whose vertices are in counterclockwise order. `position` returns a
-// vertex's x and y.
-pub fn triangulate<Vertex>(boundary: [Vertex], position: fn(Vertex) -> (Int, Int)) -> Mesh {
+// Triangulates a polygon. `position` returns a vertex's x and y.
+pub fn triangulate<Vertex>(boundary: [Vertex], position: fn(Vertex) -> (Int, Int)) -> Mesh
+    fails Problem {
   points = boundary.map(vertex => {
     (x, y) = position(vertex)
     Point { x, y }
   })
 
-  ears.clip(Outline.of_ring(points))
+  ring = Ring.boundary(points, 0, points.size)
+  ears.clip(sweep.trace(points, [ring]))
 }

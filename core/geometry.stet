@@ -53,6 +53,16 @@ pub fn triangle_holds(a: Point, b: Point, c: Point, point: Point) -> Bool {
   turn(c, a, point) != :right and turn(a, b, point) != :right and turn(b, c, point) != :right
 }
 
+// Whether the segments ab and cd pass through each other, at one point that's an end of neither.
+pub fn crosses(a: Point, b: Point, c: Point, d: Point) -> Bool {
+  separates(a, b, c, d) and separates(c, d, a, b)
+}
+
+// Whether c and d are strictly on opposite sides of the line through a and b.
+fn separates(a: Point, b: Point, c: Point, d: Point) -> Bool {
+  (turn(a, b, c), turn(a, b, d)) is (:left, :right) | (:right, :left)
+}
+
 // Scores a triangle from 0 if it's flat to 0.75 if it's equilateral, as the squared sine of its
 // smallest angle. This is rounded, so it may rank triangles but must not decide if one is allowed.
 pub fn shape_score(a: Point, b: Point, c: Point) -> F64 {

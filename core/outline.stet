@@ -1,6 +1,6 @@
 // The outline of what's still to be cut into triangles, as loops of linked corners.
 
-import ./geometry { Point, Turn, turn }
+import ./geometry { Point, turn }
 
 // What has to be filled is on the left of the path from `previous` through this corner to `next`.
 // The edge to `next` lies on the numbered `cut`, or on one of the polygon's edges if there's none.
@@ -9,16 +9,6 @@ pub data Corner { vertex: Int, previous: Int, next: Int, cut: Int? = none }
 // `points` has a point for each of the caller's vertices, and a corner's `vertex` is an index in
 // it.
 pub data Outline { points: List<Point>, corners: List<Corner> }
-
-// Makes one loop of a simple counterclockwise ring.
-pub fn Outline.of_ring(take points: List<Point>) -> Outline {
-  size = points.size
-  corners = List.filled_by(size, vertex => {
-    Corner { vertex, previous: (vertex + size - 1) % size, next: (vertex + 1) % size }
-  })
-
-  Outline { points, corners }
-}
 
 pub fn Outline.point(self, corner: Int) -> Point { @points[@corners[corner].vertex] }
 

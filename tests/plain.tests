@@ -39,6 +39,46 @@ pub fn pieces_of(ring: [Spot], spots: [Spot]) -> List<Segment> {
   pieces
 }
 
+pub fn crosses(first: Segment, second: Segment) -> Bool {
+  ((a, b), (c, d)) = (first, second)
+  cross(a, b, c) * cross(a, b, d) < 0 and cross(c, d, a) * cross(c, d, b) < 0
+}
+
+// Whether rings make a polygon. Their edges may meet only at points where one of them ends. Each
+// ring goes around any spot once or not at all, and a spot in a hole is in the boundary, and in no
+// other hole.
+pub fn is_valid(rings: [Ring]) -> Bool {
+  if rings.any(ring => double_area(ring) == 0) { return false }
+  edges = rings.flat_map(ring => edges_of(ring))
+  if edges.any(first => edges.any(second => crosses(first, second))) { return false }
+
+  spots = rings.flat_map(ring => ring)
+  pieces = rings.flat_map(ring => pieces_of(ring, spots))
+  if Set.of(pieces.map(((a, b)) => (min(a, b), max(a, b)))).size != pieces.size { return false }
+
+  // Every region borders some piece, so it's enough to look just beside the middle of each.
+  enlarged = rings.map(ring => ring.map(((x, y)) => (x * 100_000, y * 100_000)))
+  directions = rings.map(ring => double_area(ring).sign())
+  pieces.all(((a, b)) => [-1, 1].all(side => {
+    x = (a.0 + b.0) * 50_000 + side * (a.1 - b.1)
+    y = (a.1 + b.1) * 50_000 + side * (b.0 - a.0)
+    laps = List.filled_by(rings.size, i => winding(enlarged[i], (x, y)) * directions[i])
+    laps.all(count => count is 0 | 1) and laps[1..].sum() <= laps[0]
+  }))
+}
+
+// How many times a ring goes counterclockwise around a spot that isn't on it.
+pub fn winding(ring: [Spot], spot: Spot) -> Int {
+  var laps = 0
+  for index, a in ring {
+    b = ring[(index + 1) % ring.size]
+    if a.1 <= spot.1 < b.1 and cross(a, b, spot) > 0 { laps += 1 }
+    if b.1 <= spot.1 < a.1 and cross(a, b, spot) < 0 { laps -= 1 }
+  }
+
+  laps
+}
+
 // Returns what's wrong with a mesh, or none if it's a triangulation of the polygon.
 pub fn flaw_in(mesh: Mesh, rings: [Ring]) -> Text? {
   spots = rings.flat_map(ring => ring)

@@ -29,6 +29,24 @@ test "concave shapes and straight runs are filled, using every vertex" {
   expect flaw_in(mesh, [ring]) is none
 }
 
+test "a clockwise boundary gives counterclockwise triangles too" {
+  ring = comb.reversed()
+  expect flaw_in(mesh_of(ring), [ring]) is none
+}
+
+test "of the vertices at one point, only the first is used" {
+  mesh = mesh_of([(0, 0), (4, 0), (4, 0), (0, 4), (0, 0)])
+  expect mesh.triangles.map(triangle => triangle.sorted()) == [[0, 1, 3]]
+}
+
+test "a boundary may touch itself" {
+  pinched: Ring = [(0, 0), (8, 0), (8, 4), (4, 0), (0, 4)]
+  looped_inward: Ring = [(0, 0), (9, 0), (9, 9), (0, 9), (0, 0), (2, 5), (5, 2)]
+  hourglass: Ring = [(0, 0), (4, 0), (2, 2), (4, 4), (0, 4), (2, 2)]
+  ring = each(looped_inward, looped_inward.reversed(), hourglass, pinched)
+  expect flaw_in(mesh_of(ring), [ring]) is none
+}
+
 test "a saw with hundreds of uneven teeth is filled" {
   teeth = List.filled_by(400, i => (400 - i, 1 + (i * i) % 37))
   ring = teeth + [(0, 0), (401, 0)]

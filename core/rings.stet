@@ -1,0 +1,43 @@
+// The caller's rings, each of which is a range in one list of points.
+
+import ./geometry { Point, turn }
+import ./problem { Problem }
+
+// `fills_left` says which side of the ring's edges is to be filled, going in the caller's order.
+pub data Ring { start: Int, end: Int, fills_left: Bool }
+
+pub fn Ring.boundary(points: [Point], start: Int, end: Int) -> Ring fails Problem {
+  if is_flat(points[start..end]) { fail :flat_boundary }
+  Ring { start, end, fills_left: is_counterclockwise(points[start..end]) }
+}
+
+pub fn Ring.after(self, vertex: Int) -> Int {
+  if vertex + 1 == @end { @start } else { vertex + 1 }
+}
+
+pub fn Ring.before(self, vertex: Int) -> Int {
+  if vertex == @start { @end - 1 } else { vertex - 1 }
+}
+
+fn is_flat(ring: [Point]) -> Bool {
+  first = ring.first() else return true
+  second = ring.first_where(point => point != first) else return true
+  ring.all(point => turn(first, second, point) == :straight)
+}
+
+// A ring is counterclockwise if the lowest edge at its least point leads away from that point. The
+// turn there wouldn't do, since a ring may visit the point more than once.
+fn is_counterclockwise(ring: [Point]) -> Bool {
+  least = ring.min() else panic("a ring that isn't flat has points")
+  var lowest: Point? = none, leads_away = false
+  for index, from in ring {
+    to = ring[if index + 1 == ring.size { 0 } else { index + 1 }]
+    if (from == least) == (to == least) { continue }
+    far_end = if from == least { to } else { from }
+    if lowest is some(other) and turn(least, other, far_end) != :right { continue }
+    lowest = far_end
+    leads_away = from == least
+  }
+
+  leads_away
+}

@@ -1,0 +1,159 @@
+// Checks a polygon and turns it into an outline, by sweeping a line across it from left to right.
+//
+// The line stops once at each distinct point. It's thought of as very slightly tilted, so that it
+// meets the lower of two points with the same x first, and no edge is parallel to it. At each stop,
+// every filled wedge between two edges becomes a corner. So where rings touch, their corners don't
+// overlap, and the loops that result may not be the caller's rings.
+
+import ./cursor_list { CursorList }
+import ./geometry { Point, crosses, turn }
+import ./outline { Corner, Outline }
+import ./problem { Problem }
+import ./rings { Ring }
+
+data Vertex { point: Point, index: Int, ring: Int }
+
+data Edge {
+  left: Point,
+  right: Point,
+  name: Int,  // The vertex that it starts from, in the caller's order.
+  fills_above: Bool,
+  left_corner: Int? = none,  // This is set when the edge joins the line.
+}
+
+// `line` has the edges that the line crosses. `ending` and `starting` have those on the left and on
+// the right of the current stop. All three go from the bottom up.
+type Sweep { outline: Outline, line: CursorList<Edge>, ending: List<Edge>, starting: List<Edge> }
+
+pub fn trace(take points: List<Point>, rings: [Ring]) -> Outline fails Problem {
+  vertices = in_sweep_order(points, rings)
+  var sweep = Sweep {
+    outline: Outline { points, corners: [] },
+    line: CursorList.new(),
+    ending: [],
+    starting: [],
+  }
+
+  for stop in vertices.chunks_by(vertex => vertex.point) {
+    sweep.take_ending_edges(stop[0].point)
+    sweep.find_starting_edges(stop, rings)
+    sweep.check_new_neighbors(stop[0].index)
+    sweep.add_corners(stop[0].index)
+  }
+
+  take sweep.outline
+}
+
+// The sorts are stable, so of the vertices at one point, the caller's first comes first.
+fn in_sweep_order(points: [Point], rings: [Ring]) -> List<Vertex> {
+  var vertices = List<Vertex>()
+  for number, ring in rings {
+    for index in ring.start..ring.end {
+      vertices.push(Vertex { point: points[index], index, ring: number })
+    }
+  }
+
+  vertices.sort_by_int(vertex => vertex.point.y)
+  vertices.sort_by_int(vertex => vertex.point.x)
+  vertices
+}
+
+fn Edge.side_of(self, point: Point) -> geometry.Turn { turn(@left, @right, point) }
+
+// Takes the edges that reach a point off the line, and leaves the cursor where they were.
+fn Sweep.take_ending_edges(edit self, point: Point) {
+  @ending.clear()
+  @line.move_past(edge => edge.side_of(point) == :left)
+  while @line.next() is some(edge) and edge.side_of(point) == :straight {
+    @ending.push(edge)
+    @line.remove_next()
+  }
+}
+
+fn Sweep.find_starting_edges(edit self, stop: [Vertex], rings: [Ring]) fails Problem {
+  point = stop[0].point
+  @starting.clear()
+
+  // An edge that's touched in the middle is cut in two there.
+  for edge in @ending {
+    if edge.right == point { continue }
+    if @starting.first() is some(other) { fail crossing(edge, other) }
+    @starting.push(Edge { ..edge, left: point })
+  }
+
+  // A repeated vertex makes an edge of no length, which neither test lets in.
+  for vertex in stop {
+    ring = rings[vertex.ring]
+    after = @outline.points[ring.after(vertex.index)]
+    if after > point {
+      @starting.push(Edge {
+        left: point,
+        right: after,
+        name: vertex.index,
+        fills_above: ring.fills_left,
+      })
+    }
+
+    name = ring.before(vertex.index)
+    before = @outline.points[name]
+    if before > point {
+      @starting.push(Edge { left: point, right: before, name, fills_above: not ring.fills_left })
+    }
+  }
+
+  @starting.sort_with((a, b) => a.side_of(b.right) == :left)
+  for i in 1..@starting.size {
+    (a, b) = (@starting[i - 1], @starting[i])
+    if a.side_of(b.right) == :straight {
+      fail :edges_overlap(min(a.name, b.name), max(a.name, b.name))
+    }
+  }
+}
+
+// Two edges are neighbors on the line before they can cross, so only neighbors need checking. They
+// also have to agree on what's between them.
+fn Sweep.check_new_neighbors(self, vertex: Int) fails Problem {
+  var below: Edge? = @line.previous()
+  for edge in @starting {
+    check_neighbors(below, edge, vertex)
+    below = edge
+  }
+
+  check_neighbors(below, @line.next(), vertex)
+}
+
+fn check_neighbors(below: Edge?, above: Edge?, vertex: Int) fails Problem {
+  if below is some(a) and above is some(b) and crosses(a.left, a.right, b.left, b.right) {
+    fail crossing(a, b)
+  }
+
+  is_filled_from_below = below is some(edge) and edge.fills_above
+  is_filled_from_above = above is some(edge) and not edge.fills_above
+  if is_filled_from_below != is_filled_from_above { fail :misplaced_ring(vertex) }
+}
+
+fn crossing(a: Edge, b: Edge) -> Problem { :edges_cross(min(a.name, b.name), max(a.name, b.name)) }
+
+// Makes a corner for each filled wedge around the stop, and puts the starting edges on the line.
+fn Sweep.add_corners(edit self, vertex: Int) {
+  first = @outline.corners.size
+  count = (@starting.size + @ending.size) / 2
+  for corner in first..first + count {
+    @outline.corners.push(Corner { vertex, previous: corner, next: corner })
+  }
+
+  // Going counterclockwise from straight down, wedges are filled and empty in turn, so the edges
+  // pair up. If straight down is filled, the first edge pairs with the last.
+  var place = if @line.previous() is some(below) and below.fills_above { 1 } else { 0 }
+  for edge in @starting {
+    @line.insert(Edge { ..edge, left_corner: first + place / 2 % count })
+    place += 1
+  }
+
+  for edge in reverse @ending {
+    left = edge.left_corner else panic("an edge on the line has a corner")
+    right = first + place / 2 % count
+    if edge.fills_above { @outline.link(left, right) } else { @outline.link(right, left) }
+    place += 1
+  }
+}
