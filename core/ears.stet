@@ -23,8 +23,8 @@ type Clipper {
   builder: MeshBuilder,
 }
 
-pub fn clip(take outline: Outline) -> Mesh {
-  var clipper = Clipper.new(outline)
+pub fn clip(take outline: Outline, bridge_count: Size) -> Mesh {
+  var clipper = Clipper.new(outline, bridge_count)
   while clipper.candidates.pop(is_better) is some(candidate) {
     // A corner that fails is dropped. A point in its triangle can't be snipped away while the
     // triangle stands, so the corner needs another try only when it gets a new neighbor.
@@ -38,7 +38,7 @@ pub fn clip(take outline: Outline) -> Mesh {
 
 fn is_better(a: Candidate, b: Candidate) -> Bool { a.score > b.score }
 
-fn Clipper.new(take outline: Outline) -> Clipper {
+fn Clipper.new(take outline: Outline, bridge_count: Size) -> Clipper {
   size = outline.corners.size
   obstacles = find_obstacles(outline)
   var clipper = Clipper {
@@ -48,7 +48,7 @@ fn Clipper.new(take outline: Outline) -> Clipper {
     candidates: Heap(),
     versions: List.filled(size, 0),
     corners_left: size,
-    builder: MeshBuilder.new(),
+    builder: MeshBuilder.new(bridge_count),
   }
 
   for corner in 0..size { clipper.queue(corner) }

@@ -15,8 +15,12 @@ data Side { triangle: Int, side: Int }
 // `first_sides` has, for each cut, the one of the two that was added first.
 pub type MeshBuilder { pub readonly mesh: Mesh, first_sides: List<Side?> }
 
-pub fn MeshBuilder.new() -> MeshBuilder {
-  MeshBuilder { mesh: Mesh { triangles: [], neighbors: [] }, first_sides: [] }
+// Starts with some cuts already made, which are numbered from 0.
+pub fn MeshBuilder.new(cut_count: Size) -> MeshBuilder {
+  MeshBuilder {
+    mesh: Mesh { triangles: [], neighbors: [] },
+    first_sides: List.filled(cut_count, none),
+  }
 }
 
 pub fn MeshBuilder.new_cut(edit self) -> Int {

@@ -10,6 +10,9 @@ pub data Corner { vertex: Int, previous: Int, next: Int, cut: Int? = none }
 // it.
 pub data Outline { points: List<Point>, corners: List<Corner> }
 
+// `from` is a corner that juts out to the left, and `to` is an earlier one that it can see.
+pub data Bridge { from: Int, to: Int }
+
 pub fn Outline.point(self, corner: Int) -> Point { @points[@corners[corner].vertex] }
 
 // The points of the previous corner, this one and the next.
@@ -22,7 +25,37 @@ pub fn Outline.is_convex(self, corner: Int) -> Bool {
   turn(a, b, c) == :left
 }
 
+// Whether the way from a corner to a point starts strictly inside the corner's filled wedge.
+pub fn Outline.faces(self, corner: Int, point: Point) -> Bool {
+  (a, b, c) = @triangle_at(corner)
+  is_left_of_first = turn(a, b, point) == :left
+  is_left_of_second = turn(b, c, point) == :left
+  if @is_convex(corner) {
+    is_left_of_first and is_left_of_second
+  } else {
+    is_left_of_first or is_left_of_second
+  }
+}
+
 pub fn Outline.link(edit self, from: Int, to: Int) {
   @corners[from].next = to
   @corners[to].previous = from
+}
+
+// Makes two loops into one, by a cut between a corner of each. Both corners keep the edge that
+// leaves them, and give the edge that arrives to a new corner. Returns those new corners.
+pub fn Outline.splice(edit self, a: Int, b: Int, cut: Int) -> (Int, Int) {
+  new_a = @split_off(a, cut)
+  new_b = @split_off(b, cut)
+  @link(new_a, b)
+  @link(new_b, a)
+  (new_a, new_b)
+}
+
+fn Outline.split_off(edit self, corner: Int, cut: Int) -> Int {
+  piece = @corners.size
+  original = @corners[corner]
+  @corners.push(Corner { ..original, cut })
+  @link(original.previous, piece)
+  piece
 }

@@ -6,9 +6,23 @@ import ./problem { Problem }
 // `fills_left` says which side of the ring's edges is to be filled, going in the caller's order.
 pub data Ring { start: Int, end: Int, fills_left: Bool }
 
-pub fn Ring.boundary(points: [Point], start: Int, end: Int) -> Ring fails Problem {
-  if is_flat(points[start..end]) { fail :flat_boundary }
-  Ring { start, end, fills_left: is_counterclockwise(points[start..end]) }
+pub const boundary = 0
+
+// Divides points into rings of the given sizes: the boundary, and then the holes.
+pub fn divide(points: [Point], sizes: [Int]) -> List<Ring> fails Problem {
+  var rings = List<Ring>(), start = 0
+  for number, size in sizes {
+    end = start + size
+    is_hole = number != boundary
+    if is_flat(points[start..end]) {
+      fail if is_hole { :flat_hole(number - 1) } else { :flat_boundary }
+    }
+
+    rings.push(Ring { start, end, fills_left: is_counterclockwise(points[start..end]) != is_hole })
+    start = end
+  }
+
+  rings
 }
 
 pub fn Ring.after(self, vertex: Int) -> Int {

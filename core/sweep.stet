@@ -6,29 +6,48 @@
 // overlap, and the loops that result may not be the caller's rings.
 
 import ./cursor_list { CursorList }
-import ./geometry { Point, crosses, turn }
-import ./outline { Corner, Outline }
+import ./geometry { Point, Turn, crosses, turn }
+import ./outline { Bridge, Corner, Outline }
 import ./problem { Problem }
-import ./rings { Ring }
+import ./rings { Ring, boundary }
 
 data Vertex { point: Point, index: Int, ring: Int }
 
 data Edge {
   left: Point,
   right: Point,
+  ring: Int,
   name: Int,  // The vertex that it starts from, in the caller's order.
   fills_above: Bool,
-  left_corner: Int? = none,  // This is set when the edge joins the line.
 }
+
+// An edge on the line. If it fills above, then `latest_corner` is the last corner that the line
+// passed between this edge and the next one up. Nothing lies between that corner and the line.
+data ActiveEdge { edge: Edge, left_corner: Int, latest_corner: Int }
+
+// What's on one side of an edge. A ring's empty side is its hole, or the boundary's outside.
+type Region = filled | emptied_by(Int)
+
+// The corners are numbered in the order of their points. There's a sight line for each corner that
+// juts out to the left, in that order too. It meets no edge, and no bridge from an earlier corner
+// to one still earlier.
+pub data Tracing { outline: Outline, sight_lines: List<Bridge> }
 
 // `line` has the edges that the line crosses. `ending` and `starting` have those on the left and on
 // the right of the current stop. All three go from the bottom up.
-type Sweep { outline: Outline, line: CursorList<Edge>, ending: List<Edge>, starting: List<Edge> }
+type Sweep {
+  outline: Outline,
+  sight_lines: List<Bridge>,
+  line: CursorList<ActiveEdge>,
+  ending: List<ActiveEdge>,
+  starting: List<Edge>,
+}
 
-pub fn trace(take points: List<Point>, rings: [Ring]) -> Outline fails Problem {
+pub fn trace(take points: List<Point>, rings: [Ring]) -> Tracing fails Problem {
   vertices = in_sweep_order(points, rings)
   var sweep = Sweep {
     outline: Outline { points, corners: [] },
+    sight_lines: [],
     line: CursorList.new(),
     ending: [],
     starting: [],
@@ -41,7 +60,7 @@ pub fn trace(take points: List<Point>, rings: [Ring]) -> Outline fails Problem {
     sweep.add_corners(stop[0].index)
   }
 
-  take sweep.outline
+  Tracing { outline: take sweep.outline, sight_lines: take sweep.sight_lines }
 }
 
 // The sorts are stable, so of the vertices at one point, the caller's first comes first.
@@ -58,14 +77,22 @@ fn in_sweep_order(points: [Point], rings: [Ring]) -> List<Vertex> {
   vertices
 }
 
-fn Edge.side_of(self, point: Point) -> geometry.Turn { turn(@left, @right, point) }
+fn Edge.side_of(self, point: Point) -> Turn { turn(@left, @right, point) }
+
+fn Edge.region_above(self) -> Region {
+  if @fills_above { :filled } else { :emptied_by(@ring) }
+}
+
+fn Edge.region_below(self) -> Region {
+  if @fills_above { :emptied_by(@ring) } else { :filled }
+}
 
 // Takes the edges that reach a point off the line, and leaves the cursor where they were.
 fn Sweep.take_ending_edges(edit self, point: Point) {
   @ending.clear()
-  @line.move_past(edge => edge.side_of(point) == :left)
-  while @line.next() is some(edge) and edge.side_of(point) == :straight {
-    @ending.push(edge)
+  @line.move_past(active => active.edge.side_of(point) == :left)
+  while @line.next() is some(active) and active.edge.side_of(point) == :straight {
+    @ending.push(active)
     @line.remove_next()
   }
 }
@@ -75,7 +102,8 @@ fn Sweep.find_starting_edges(edit self, stop: [Vertex], rings: [Ring]) fails Pro
   @starting.clear()
 
   // An edge that's touched in the middle is cut in two there.
-  for edge in @ending {
+  for active in @ending {
+    edge = active.edge
     if edge.right == point { continue }
     if @starting.first() is some(other) { fail crossing(edge, other) }
     @starting.push(Edge { ..edge, left: point })
@@ -89,6 +117,7 @@ fn Sweep.find_starting_edges(edit self, stop: [Vertex], rings: [Ring]) fails Pro
       @starting.push(Edge {
         left: point,
         right: after,
+        ring: vertex.ring,
         name: vertex.index,
         fills_above: ring.fills_left,
       })
@@ -97,7 +126,13 @@ fn Sweep.find_starting_edges(edit self, stop: [Vertex], rings: [Ring]) fails Pro
     name = ring.before(vertex.index)
     before = @outline.points[name]
     if before > point {
-      @starting.push(Edge { left: point, right: before, name, fills_above: not ring.fills_left })
+      @starting.push(Edge {
+        left: point,
+        right: before,
+        ring: vertex.ring,
+        name,
+        fills_above: not ring.fills_left,
+      })
     }
   }
 
@@ -113,13 +148,13 @@ fn Sweep.find_starting_edges(edit self, stop: [Vertex], rings: [Ring]) fails Pro
 // Two edges are neighbors on the line before they can cross, so only neighbors need checking. They
 // also have to agree on what's between them.
 fn Sweep.check_new_neighbors(self, vertex: Int) fails Problem {
-  var below: Edge? = @line.previous()
+  var below: Edge? = @line.previous()?.edge
   for edge in @starting {
     check_neighbors(below, edge, vertex)
     below = edge
   }
 
-  check_neighbors(below, @line.next(), vertex)
+  check_neighbors(below, @line.next()?.edge, vertex)
 }
 
 fn check_neighbors(below: Edge?, above: Edge?, vertex: Int) fails Problem {
@@ -127,9 +162,10 @@ fn check_neighbors(below: Edge?, above: Edge?, vertex: Int) fails Problem {
     fail crossing(a, b)
   }
 
-  is_filled_from_below = below is some(edge) and edge.fills_above
-  is_filled_from_above = above is some(edge) and not edge.fills_above
-  if is_filled_from_below != is_filled_from_above { fail :misplaced_ring(vertex) }
+  outside = Region.emptied_by(boundary)
+  seen_from_below = below?.region_above() else outside
+  seen_from_above = above?.region_below() else outside
+  if seen_from_below != seen_from_above { fail :misplaced_ring(vertex) }
 }
 
 fn crossing(a: Edge, b: Edge) -> Problem { :edges_cross(min(a.name, b.name), max(a.name, b.name)) }
@@ -144,16 +180,26 @@ fn Sweep.add_corners(edit self, vertex: Int) {
 
   // Going counterclockwise from straight down, wedges are filled and empty in turn, so the edges
   // pair up. If straight down is filled, the first edge pairs with the last.
-  var place = if @line.previous() is some(below) and below.fills_above { 1 } else { 0 }
+  var place = 0
+  if edit @line.previous() is some(below) and below.edge.fills_above {
+    if @ending.is_empty() {
+      @sight_lines.push(Bridge { from: first, to: below.latest_corner })
+    }
+
+    below.latest_corner = first
+    place = 1
+  }
+
   for edge in @starting {
-    @line.insert(Edge { ..edge, left_corner: first + place / 2 % count })
+    corner = first + place / 2 % count
+    @line.insert(ActiveEdge { edge, left_corner: corner, latest_corner: corner })
     place += 1
   }
 
-  for edge in reverse @ending {
-    left = edge.left_corner else panic("an edge on the line has a corner")
+  for active in reverse @ending {
+    left = active.left_corner
     right = first + place / 2 % count
-    if edge.fills_above { @outline.link(left, right) } else { @outline.link(right, left) }
+    if active.edge.fills_above { @outline.link(left, right) } else { @outline.link(right, left) }
     place += 1
   }
 }

@@ -3,7 +3,7 @@ import ./plain { Ring, flaw_in, is_valid }
 
 // Returns what the package gets wrong about a polygon, which may or may not be valid.
 fn mistake_on(rings: [Ring]) -> Text? {
-  mesh = earclip.triangulate(rings[0], spot => spot) catch problem {
+  mesh = earclip.triangulate(rings[0], rings[1..], spot => spot) catch problem {
     return if is_valid(rings) { some("{rings} is refused: {problem}") } else { none }
   }
 

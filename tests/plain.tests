@@ -96,6 +96,14 @@ pub fn flaw_in(mesh: Mesh, rings: [Ring]) -> Text? {
     return "a point is left out"
   }
 
+  for hole in rings[1..] {
+    tripled = hole.map(((x, y)) => (3 * x, 3 * y))
+    for triangle in triangles {
+      center = (triangle.sum(spot => spot.0), triangle.sum(spot => spot.1))
+      if winding(tripled, center) != 0 { return "a triangle is in a hole" }
+    }
+  }
+
   if not has_outline(triangles, rings) { return "the triangles don't have the polygon's outline" }
   if mesh.neighbors != neighbors_of(mesh.triangles) { return "the neighbors are wrong" }
   none

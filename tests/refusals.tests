@@ -1,7 +1,12 @@
-import earclip { Mesh }
+import earclip { Mesh, Problem }
 import ./plain { Ring, Spot }
 
-fn mesh_of(ring: [Spot]) -> Mesh { earclip.triangulate(ring, spot => spot) }
+fn mesh_of(ring: [Spot]) -> Mesh { earclip.triangulate(ring, [], spot => spot) }
+
+// The square has vertices 0 to 3, so the holes' start at 4.
+fn square_with(holes: [Ring]) -> Mesh {
+  earclip.triangulate([(0, 0), (10, 0), (10, 10), (0, 10)], holes, spot => spot)
+}
 
 test "a boundary with no area is refused" {
   ring: Ring = each([], [(1, 1)], [(1, 1), (1, 1), (1, 1)], [(0, 0), (2, 2), (5, 5), (1, 1)])
@@ -19,4 +24,35 @@ test "a bow tie is refused even if it has a vertex at its knot" {
 
 test "a spike with no width is refused" {
   expect mesh_of([(0, 0), (4, 0), (9, 0), (4, 0), (0, 4)]) fails :edges_overlap(1, 2)
+}
+
+test "a hole with no area is refused" {
+  flat: Ring = each([], [(7, 7)], [(6, 6), (7, 7), (8, 8)])
+  expect square_with([[(1, 1), (2, 1), (1, 2)], flat]) fails :flat_hole(1)
+}
+
+test "a hole that pokes out, or lies along the boundary, is refused" {
+  expect square_with([[(5, 5), (15, 5), (5, 6)]]) fails :edges_cross(1, 4)
+  expect square_with([[(2, 0), (6, 0), (4, 4)]]) fails :edges_overlap(0, 4)
+}
+
+test "a hole that's outside the boundary, around it or in another hole is refused" {
+  expect square_with([[(20, 0), (30, 0), (20, 5)]]) fails :misplaced_ring(4)
+  expect square_with([[(-5, -5), (90, -5), (-5, 90)]]) fails :misplaced_ring(4)
+  expect square_with([[(1, 1), (9, 1), (1, 9)], [(2, 2), (3, 2), (2, 3)]]) fails :misplaced_ring(7)
+}
+
+test "a hole can't hide a boundary that goes around twice" {
+  twice: Ring = [(0, 0), (20, 0), (20, 20), (0, 20), (0, 0), (6, 4), (4, 6)]
+  hole: Ring = [(0, 0), (15, 5), (5, 15)]
+  expect earclip.triangulate(twice, [hole], spot => spot) fails :misplaced_ring(0)
+}
+
+test "a problem is put into words" {
+  expect "{Problem.flat_boundary}" == "the boundary has no area"
+  expect "{Problem.flat_hole(2)}" == "hole 2 has no area"
+  expect "{Problem.edges_cross(1, 4)}" == "the edges that start at vertices 1 and 4 cross"
+  expect "{Problem.edges_overlap(0, 4)}" == "the edges that start at vertices 0 and 4 overlap"
+  expect "{Problem.misplaced_ring(7)}"
+    == "at vertex 7, a ring is on the wrong side of itself or another"
 }

@@ -1,7 +1,7 @@
 import earclip { Mesh }
 import ./plain { Ring, Spot, cross, dot, flaw_in }
 
-fn mesh_of(ring: [Spot]) -> Mesh { earclip.triangulate(ring, spot => spot) }
+fn mesh_of(ring: [Spot]) -> Mesh { earclip.triangulate(ring, [], spot => spot) }
 
 const comb: Ring = [(0, 0), (10, 0), (10, 9), (8, 9), (7, 2), (5, 8), (3, 1), (2, 9), (0, 7)]
 const notch_on_diagonal: Ring = [(0, 0), (4, 0), (4, 4), (2, 2), (0, 4)]
@@ -17,7 +17,7 @@ test "vertices can be of any type" {
     Pin { name: "barn", east: 0, north: 9 },
   ]
 
-  mesh = earclip.triangulate(pins, pin => (pin.east, pin.north))
+  mesh = earclip.triangulate(pins, [], pin => (pin.east, pin.north))
   expect mesh.triangles.size == 1
   expect mesh.triangles[0].map(vertex => pins[vertex].name).sorted() == ["barn", "gate", "well"]
 }

@@ -1,0 +1,49 @@
+// Joins each hole to the loop around it by a bridge, which the outline walks over and back.
+//
+// Every bridge goes left from the leftmost corner of a hole, and holes are taken from left to
+// right. So a bridge always lands on a loop that's already joined to the boundary.
+
+import ./geometry { Point }
+import ./outline { Bridge, Outline }
+
+// Keeps just the sight lines that start from the first corner of a loop, which is then a hole.
+pub fn choose(outline: Outline, sight_lines: [Bridge]) -> List<Bridge> {
+  is_first = first_corners(outline)
+  sight_lines.filter(bridge => is_first[bridge.from])
+}
+
+fn first_corners(outline: Outline) -> List<Bool> {
+  var is_first = List.filled(outline.corners.size, true)
+  for first in 0..outline.corners.size {
+    if not is_first[first] { continue }
+    var corner = outline.corners[first].next
+    while corner != first {
+      is_first[corner] = false
+      corner = outline.corners[corner].next
+    }
+  }
+
+  is_first
+}
+
+// Splices in the bridges. Each one is a cut, whose number is its index.
+pub fn build(edit outline: Outline, bridges: [Bridge]) {
+  // A bridge splits the corner at each of its ends. This lists the pieces that came off each one.
+  var pieces = Map<Int, List<Int>>()
+  for cut, bridge in bridges {
+    hole = outline.point(bridge.from)
+    landing = if outline.faces(bridge.to, hole) {
+      bridge.to
+    } else {
+      piece_facing(outline, pieces.get_or_insert(bridge.to, []), hole)
+    }
+
+    (hole_piece, landing_piece) = outline.splice(bridge.from, landing, cut)
+    pieces.get_or_insert(bridge.from, []).push(hole_piece)
+    pieces.get_or_insert(bridge.to, []).push(landing_piece)
+  }
+}
+
+fn piece_facing(outline: Outline, pieces: [Int], point: Point) -> Int {
+  pieces.first_where(piece => outline.faces(piece, point)) else panic("a bridge lands in a corner")
+}
