@@ -1,5 +1,6 @@
 import earclip
 import ./plain { Ring, flaw_in, is_valid }
+import ./polygons { GridSize, grow }
 
 // Returns what the package gets wrong about a polygon, which may or may not be valid.
 fn mistake_on(rings: [Ring]) -> Text? {
@@ -17,4 +18,26 @@ test "every ring of five vertices on a 3 by 3 grid is either filled or rightly r
     ring = List.filled_by(5, i => (code / 9.pow(i) % 3, code / 9.pow(i) / 3 % 3))
     expect mistake_on([ring]) is none
   }
+}
+
+test "random polygons with holes are either filled or rightly refused" (seed: u32, grid: GridSize) {
+  set_time_limit(120s)
+  _ = grow(seed, grid, 80, rings => { expect mistake_on(rings) is none })
+}
+
+// Stretching a polygon doesn't change which triangles fit it, so the small one can judge the mesh.
+test "coordinates can be anywhere in the range of Int" (seed: u32, grid: GridSize) {
+  set_time_limit(120s)
+  rings = grow(seed, grid, 40, _ => {})
+  coordinates = rings.flat_map(ring => ring.flat_map(((x, y)) => [x, y]))
+  low = coordinates.min() else panic("a polygon has vertices")
+  high = coordinates.max() else panic("a polygon has vertices")
+  widest = (i128(Int.max_value()) - Int.min_value()) / (high - low)
+  x_scale = each(1, widest)
+  y_scale = each(1, widest)
+  mesh = earclip.triangulate(rings[0], rings[1..], ((x, y)) => {
+    (Int(x_scale * (x - low) + Int.min_value()), Int(y_scale * (y - high) + Int.max_value()))
+  })
+
+  expect flaw_in(mesh, rings) is none
 }

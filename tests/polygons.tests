@@ -1,0 +1,41 @@
+// Makes awkward polygons. On a small grid, points often line up, coincide or land on an edge.
+
+import random
+import ./plain { Ring, Spot, is_valid }
+
+pub type GridSize = Int where 3 <= it <= 40
+
+// Makes random changes to a square, and keeps those that leave it valid. Returns the last valid
+// polygon, after showing every attempt to `visit`.
+pub fn grow(seed: u32, grid: GridSize, attempts: Int, visit: fn([Ring])) -> List<Ring> {
+  var rng = random.new(seed)
+  var rings: List<Ring> = [[(0, 0), (grid, 0), (grid, grid), (0, grid)]]
+  for _ in 0..attempts {
+    attempt = changed(rings, edit rng, grid)
+    visit(attempt)
+    if is_valid(attempt) { rings = attempt }
+  }
+
+  rings
+}
+
+fn changed(take rings: List<Ring>, edit rng: random.Rng, grid: Int) -> List<Ring> {
+  number = rng.below(rings.size)
+  index = rng.below(rings[number].size)
+  nearby = near(rings[number][index], edit rng, 1 + grid / 4)
+  match rng.below(8) {
+    0 | 1 | 2 => {
+      center = (rng.below(grid + 1), rng.below(grid + 1))
+      rings.push(List.filled_by(3, _ => near(center, edit rng, 1 + grid / 12)))
+    }
+    3 | 4 | 5 => rings[number].insert(index, nearby)
+    6 => rings[number][index] = nearby
+    else => rings[number].reverse()
+  }
+
+  rings
+}
+
+fn near(spot: Spot, edit rng: random.Rng, reach: Int) -> Spot {
+  (spot.0 - reach + rng.below(2 * reach + 1), spot.1 - reach + rng.below(2 * reach + 1))
+}
