@@ -32,6 +32,10 @@ pub fn Bounds.encloses(self, other: Bounds) -> Bool {
 
 pub fn Bounds.is_wide(self) -> Bool { i128(@high.x) - @low.x >= i128(@high.y) - @low.y }
 
+pub fn Bounds.nearest_to(self, point: Point) -> Point {
+  Point { x: point.x.clamp(@low.x, @high.x), y: point.y.clamp(@low.y, @high.y) }
+}
+
 // Whether the whole box is strictly to the right of the line from a to b.
 pub fn Bounds.is_right_of(self, a: Point, b: Point) -> Bool {
   leftmost = Point {

@@ -2,7 +2,7 @@
 
 import sorted
 import ./bounds { Bounds }
-import ./geometry { Point }
+import ./geometry { Point, squared_distance }
 
 const leaf_size = 8
 
@@ -64,12 +64,25 @@ fn BoxTree.fit<T>(edit self, node: Node, items: [T], bounds_of: fn(T) -> Bounds)
   bounds
 }
 
-// A counterclockwise triangle to search, with its outline.
+// Grows the boxes around an item so that they include a point.
+pub fn BoxTree.stretch(edit self, index: Int, point: Point) {
+  var node = root(@size)
+  loop {
+    @boxes[node.number] = @boxes[node.number].including(point)
+    if node.is_leaf() { return }
+    (first, second) = node.halves()
+    node = if index < first.end { first } else { second }
+  }
+}
+
+// A counterclockwise triangle to search, with its outline, or one that's flattened to a segment.
 pub type Area { a: Point, b: Point, c: Point, bounds: Bounds }
 
 pub fn Area.triangle(a: Point, b: Point, c: Point) -> Area {
   Area { a, b, c, bounds: Bounds.of(a).including(b).including(c) }
 }
+
+pub fn Area.segment(a: Point, b: Point) -> Area { Area.triangle(a, b, b) }
 
 // Testing the sides as well as the bounds is what keeps a long, slanted sliver cheap to search.
 fn Area.meets(self, box: Bounds) -> Bool {
@@ -95,4 +108,43 @@ fn BoxTree.any_under(self, node: Node, area: Area, matches: fn(Int) -> Bool) -> 
 
   (first, second) = node.halves()
   @any_under(first, area, matches) or @any_under(second, area, matches)
+}
+
+type Lead = node(Node) | item(Int)
+data RankedLead { distance: F64, lead: Lead }
+
+fn is_nearer(a: RankedLead, b: RankedLead) -> Bool { a.distance < b.distance }
+
+// Tries the items whose points are less than `origin`, nearest first, and returns one that matches.
+pub fn BoxTree.nearest_before(
+  self,
+  origin: Point,
+  point_of: fn(Int) -> Point,
+  matches: fn(Int) -> Bool,
+) -> Int? {
+  var leads = Heap<RankedLead>()
+  if @size > 0 { follow(edit leads, :node(root(@size)), @boxes[0], origin) }
+  while leads.pop(is_nearer) is some(nearest) {
+    match nearest.lead {
+      :item(index) => if matches(index) { return index }
+      :node(node) if node.is_leaf() => for index in node.start..node.end {
+        follow(edit leads, :item(index), Bounds.of(point_of(index)), origin)
+      }
+      :node(node) => {
+        (first, second) = node.halves()
+        follow(edit leads, :node(first), @boxes[first.number], origin)
+        follow(edit leads, :node(second), @boxes[second.number], origin)
+      }
+    }
+  }
+
+  none
+}
+
+fn follow(edit leads: Heap<RankedLead>, lead: Lead, box: Bounds, origin: Point) {
+  if box.low >= origin { return }
+  leads.push(
+    RankedLead { distance: squared_distance(origin, box.nearest_to(origin)), lead },
+    is_nearer,
+  )
 }

@@ -40,3 +40,31 @@ test "a search along a diagonal passes over most of a grid" {
   sliver = Area.triangle(Point { x: 0, y: 0 }, Point { x: 1, y: 0 }, Point { x: 99, y: 99 })
   expect tried_in(tree, sliver).size < 600
 }
+
+test "earlier points are tried from the nearest to the farthest" (seed: u32, count: u8) {
+  var rng = random.new(seed)
+  points = arranged_points(edit rng, count)
+  origin = random_point(edit rng)
+  var tried = List<Point>()
+  _ = BoxTree
+    .new(points, point => Bounds.of(point))
+    .nearest_before(
+      origin,
+      i => points[i],
+      i => {
+        tried.push(points[i])
+        false
+      },
+    )
+
+  expect tried.sorted() == points.filter(point => point < origin).sorted()
+  expect tried.map(point => (point.x - origin.x).pow(2) + (point.y - origin.y).pow(2)).is_sorted()
+}
+
+test "an item is found in a place that it was stretched to" (seed: u32) {
+  var rng = random.new(seed)
+  var tree = BoxTree.new(arranged_points(edit rng, 100), point => Bounds.of(point))
+  index = rng.below(100)
+  tree.stretch(index, Point { x: 50, y: 50 })
+  expect tried_in(tree, Area.segment(Point { x: 40, y: 60 }, Point { x: 60, y: 40 })).has(index)
+}

@@ -5,11 +5,30 @@
 
 import ./geometry { Point }
 import ./outline { Bridge, Outline }
+import ./survey { Survey }
 
-// Keeps just the sight lines that start from the first corner of a loop, which is then a hole.
+// How many sites the search for a short bridge may look at, beyond its hole's share of all the
+// corners, before it settles for the sight line. This keeps a maze of walls from taking quadratic
+// time, and never decides whether a polygon can be filled.
+const spare_effort = 1_000
+
+// Returns a bridge for each loop that's a hole, which is so if a sight line leaves its first
+// corner.
 pub fn choose(outline: Outline, sight_lines: [Bridge]) -> List<Bridge> {
   is_first = first_corners(outline)
-  sight_lines.filter(bridge => is_first[bridge.from])
+  bridges = sight_lines.filter(bridge => is_first[bridge.from])
+  if bridges.is_empty() { return bridges }
+  shorten(outline, bridges, spare_effort + outline.corners.size / bridges.size)
+}
+
+fn shorten(outline: Outline, take bridges: List<Bridge>, effort: Int) -> List<Bridge> {
+  var survey = Survey.new(outline)
+  for edit bridge in bridges {
+    if survey.nearest_landing(outline, bridge.from, effort) is some(corner) { bridge.to = corner }
+    survey.record(outline, bridge)
+  }
+
+  bridges
 }
 
 fn first_corners(outline: Outline) -> List<Bool> {

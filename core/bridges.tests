@@ -1,11 +1,16 @@
+import ./ears
 import ./rings
 import ./sweep
-import ../tests/plain { Ring, Segment, crosses, edges_of, is_within }
+import ../tests/plain { Ring, Segment, crosses, edges_of, flaw_in, is_within }
 import ../tests/polygons { GridSize, grow }
 
-fn bridges_of(polygon: [Ring]) -> List<Segment> {
+fn tracing_of(polygon: [Ring]) -> sweep.Tracing {
   points = polygon.flat_map(ring => ring.map(((x, y)) => Point { x, y }))
-  tracing = sweep.trace(points, rings.divide(points, polygon.map(ring => ring.size)))
+  sweep.trace(points, rings.divide(points, polygon.map(ring => ring.size)))
+}
+
+fn bridges_of(polygon: [Ring]) -> List<Segment> {
+  tracing = tracing_of(polygon)
   segments_of(choose(tracing.outline, tracing.sight_lines), tracing.outline)
 }
 
@@ -35,6 +40,38 @@ test "no bridge crosses an edge or an earlier bridge" (seed: u32, grid: GridSize
   set_time_limit(120s)
   polygon = grow(seed, grid, 80, _ => {})
   expect are_clear(bridges_of(polygon), polygon)
+}
+
+test "sight lines and short bridges can be mixed, when effort runs out" (
+  seed: u32,
+  grid: GridSize,
+) {
+  set_time_limit(120s)
+  polygon = grow(seed, grid, 80, _ => {})
+  tracing = tracing_of(polygon)
+  is_first = first_corners(tracing.outline)
+  sight_lines = tracing.sight_lines.filter(bridge => is_first[bridge.from])
+  for effort in 0..40 {
+    bridges = shorten(tracing.outline, sight_lines, effort)
+    expect are_clear(segments_of(bridges, tracing.outline), polygon)
+
+    var outline = copy tracing.outline
+    build(edit outline, bridges)
+    expect flaw_in(ears.clip(outline, bridges.size), polygon) is none
+  }
+}
+
+test "a bridge goes to the nearest vertex on its left" {
+  boundary: Ring = [(0, 10), (4, 0), (30, 0), (30, 20), (4, 20)]
+  expect bridges_of([boundary, [(5, 10), (9, 8), (9, 12)]]) == [((5, 10), (0, 10))]
+}
+
+test "a bridge passes over a nearer vertex that's behind a wall" {
+  boundary: Ring = [(0, 0), (99, 0), (99, 99), (0, 99)]
+  behind: Ring = [(40, 50), (47, 50), (44, 53)]
+  wall: Ring = [(48, 10), (49, 10), (49, 80)]
+  bridges = bridges_of([boundary, behind, wall, [(50, 50), (60, 50), (60, 60)]])
+  expect bridges[2] == ((50, 50), (49, 80))
 }
 
 test "a hole that touches the boundary needs no bridge, and two that touch share one" {

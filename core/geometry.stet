@@ -53,6 +53,11 @@ pub fn triangle_holds(a: Point, b: Point, c: Point, point: Point) -> Bool {
   turn(c, a, point) != :right and turn(a, b, point) != :right and turn(b, c, point) != :right
 }
 
+// Whether a point is on the segment ab, and is neither of its ends.
+pub fn is_between(a: Point, b: Point, point: Point) -> Bool {
+  (a < point < b or b < point < a) and turn(a, b, point) == :straight
+}
+
 // Whether the segments ab and cd pass through each other, at one point that's an end of neither.
 pub fn crosses(a: Point, b: Point, c: Point, d: Point) -> Bool {
   separates(a, b, c, d) and separates(c, d, a, b)
