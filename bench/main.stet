@@ -14,6 +14,7 @@ type Shape =
   | star
   | spiral
   | straight_runs
+  | slanted_blade
   | sieve
   | scatter
   | slanted_comb
@@ -98,6 +99,7 @@ fn Shape.rings(self, size: Int) -> List<Ring> {
     :star => [star(size)]
     :spiral => [spiral(size)]
     :straight_runs => [straight_runs(size)]
+    :slanted_blade => [List.filled_by(size - 1, i => (i, i)) + [(size / 2, size / 2 + 1)]]
     :sieve => sieve(size, 1)
     :scatter => sieve(size, 90)
     :slanted_comb => slanted_comb(size)

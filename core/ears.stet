@@ -5,7 +5,7 @@
 
 import ./bounds { Bounds }
 import ./box_tree { Area, BoxTree }
-import ./geometry { Point, shape_score, triangle_holds }
+import ./geometry { Point, is_between, shape_score, triangle_holds }
 import ./mesh { Mesh, MeshBuilder }
 import ./outline { Outline }
 
@@ -55,12 +55,13 @@ fn Clipper.new(take outline: Outline, bridge_count: Size) -> Clipper {
   clipper
 }
 
-// If a corner's triangle holds any other points, the one farthest from the cut has a corner that
-// isn't convex. Snipping only narrows corners, so the convex ones never have to be looked for.
+// If a corner's triangle holds any other points, those farthest from the cut include a reflex
+// corner, unless they're a straight run along the cut, which is_ear looks for itself. Snipping only
+// narrows corners, so the points that aren't reflex at the start never have to be searched.
 fn find_obstacles(outline: Outline) -> List<Point> {
   var obstacles = List<Point>()
   for corner in 0..outline.corners.size {
-    if not outline.is_convex(corner) { obstacles.push(outline.point(corner)) }
+    if outline.turn_at(corner) == :right { obstacles.push(outline.point(corner)) }
   }
 
   box_tree.arrange(edit obstacles, point => point)
@@ -77,7 +78,12 @@ fn Clipper.queue(edit self, corner: Int) {
 
 fn Clipper.is_ear(self, corner: Int) -> Bool {
   (a, b, c) = @outline.triangle_at(corner)
-  @outline.is_convex(corner) and not @obstacle_tree.any_in(Area.triangle(a, b, c), index => {
+  if not @outline.is_convex(corner) { return false }
+
+  (_, _, beyond) = @outline.triangle_at(@outline.corners[corner].next)
+  if is_between(c, a, beyond) { return false }
+
+  not @obstacle_tree.any_in(Area.triangle(a, b, c), index => {
     point = @obstacles[index]
     triangle_holds(a, b, c, point) and point != a and point != b and point != c
   })

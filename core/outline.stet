@@ -1,6 +1,6 @@
 // The outline of what's still to be cut into triangles, as loops of linked corners.
 
-import ./geometry { Point, turn }
+import ./geometry { Point, Turn, turn }
 
 // What has to be filled is on the left of the path from `previous` through this corner to `next`.
 // The edge to `next` lies on the numbered `cut`, or on one of the polygon's edges if there's none.
@@ -20,10 +20,12 @@ pub fn Outline.triangle_at(self, corner: Int) -> (Point, Point, Point) {
   (@point(@corners[corner].previous), @point(corner), @point(@corners[corner].next))
 }
 
-pub fn Outline.is_convex(self, corner: Int) -> Bool {
+pub fn Outline.turn_at(self, corner: Int) -> Turn {
   (a, b, c) = @triangle_at(corner)
-  turn(a, b, c) == :left
+  turn(a, b, c)
 }
+
+pub fn Outline.is_convex(self, corner: Int) -> Bool { @turn_at(corner) == :left }
 
 // Whether the way from a corner to a point starts strictly inside the corner's filled wedge.
 pub fn Outline.faces(self, corner: Int, point: Point) -> Bool {

@@ -1,5 +1,6 @@
 import earclip { Mesh }
-import ./plain { Ring, Spot, cross, dot, flaw_in }
+import ./plain { Ring, Spot, cross, dot, double_area, flaw_in, pieces_of }
+import ./polygons { GridSize, grow }
 
 fn mesh_of(ring: [Spot]) -> Mesh { earclip.triangulate(ring, [], spot => spot) }
 
@@ -73,6 +74,15 @@ test "a long diamond is cut across its waist, wherever its list starts" {
 
 test "each triangle is the best-shaped ear that's left" {
   expect takes_best_ears(each(comb, notch_on_diagonal, runs_on_every_side, thin_fan))
+}
+
+test "in random simple polygons too, the best ear is taken first" (seed: u32, grid: GridSize) {
+  set_time_limit(120s)
+  ring = grow(seed, grid, 60, _ => {})[0]
+  is_simple = Set.of(ring).size == ring.size and pieces_of(ring, ring).size == ring.size
+  if is_simple {
+    expect takes_best_ears(if double_area(ring) > 0 { ring } else { ring.reversed() })
+  }
 }
 
 // Replays a mesh on its simple counterclockwise ring, and compares each snip with all the others
