@@ -27,6 +27,8 @@ fn Node.halves(self) -> (Node, Node) {
 // Reorders items so that those under each node will be close together. A tree gives the same
 // answers without this, but slowly.
 pub fn arrange<T>(edit items: [T], point_of: fn(T) -> Point) {
+  decreases items.size
+
   node = root(items.size)
   if node.is_leaf() { return }
 
@@ -51,6 +53,8 @@ pub fn BoxTree.new<T>(items: [T], bounds_of: fn(T) -> Bounds) -> BoxTree {
 }
 
 fn BoxTree.fit<T>(edit self, node: Node, items: [T], bounds_of: fn(T) -> Bounds) -> Bounds {
+  decreases node.end - node.start
+
   var bounds = bounds_of(items[node.start])
   if node.is_leaf() {
     for item in items[node.start..node.end] { bounds = bounds.union(bounds_of(item)) }
@@ -97,6 +101,8 @@ pub fn BoxTree.any_in(self, area: Area, matches: fn(Int) -> Bool) -> Bool {
 }
 
 fn BoxTree.any_under(self, node: Node, area: Area, matches: fn(Int) -> Bool) -> Bool {
+  decreases node.end - node.start
+
   if not area.meets(@boxes[node.number]) { return false }
   if node.is_leaf() {
     for index in node.start..node.end {

@@ -2,7 +2,6 @@
 // any coordinates that fit in an Int. "Left" and "counterclockwise" suppose that y points up.
 
 import big
-import hint
 
 // Points are ordered by x, and then by y.
 pub data Point { x: Int, y: Int }
@@ -35,7 +34,6 @@ fn turn_of_distant_points(a: Point, b: Point, c: Point) -> Turn {
   claim (result == :left) == (double_area(a, b, c) > 0)
   claim (result == :right) == (double_area(a, b, c) < 0)
 
-  hint.no_inline()
   leftward = difference(b.x, a.x).mul(difference(c.y, a.y))
   rightward = difference(b.y, a.y).mul(difference(c.x, a.x))
   order = leftward.compare(rightward)
