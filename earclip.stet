@@ -35,6 +35,9 @@ pub fn triangulate<Vertex>(
 fn point_at(position: (Int, Int)) -> Point { Point { x: position.0, y: position.1 } }
 
 fn triangulate_points(take points: List<Point>, ring_sizes: [Int]) -> Mesh fails Problem {
+  // No vertex is invented, and every triangle winds the same way.
+  claim if succeeds { mesh.winds_counterclockwise(result, old points) }
+
   ring_list = rings.divide(points, ring_sizes)
   var tracing = sweep.trace(points, ring_list)
   chosen = bridges.choose(tracing.outline, tracing.sight_lines)

@@ -1,6 +1,6 @@
 // Upright boxes around points, for ruling out many of them at once.
 
-import ./geometry { Point, turn }
+import ./geometry { Point, double_area, turn }
 
 // A box includes its outline.
 pub data Bounds { low: Point, high: Point }
@@ -38,6 +38,12 @@ pub fn Bounds.nearest_to(self, point: Point) -> Point {
 
 // Whether the whole box is strictly to the right of the line from a to b.
 pub fn Bounds.is_right_of(self, a: Point, b: Point) -> Bool {
+  claim if result {
+    every point: Point {
+      if @encloses(Bounds.of(point)) { double_area(a, b, point) < 0 }
+    }
+  }
+
   leftmost = Point {
     x: if b.y > a.y { @low.x } else { @high.x },
     y: if b.x > a.x { @high.y } else { @low.y },

@@ -2,7 +2,7 @@
 
 import sorted
 import ./bounds { Bounds }
-import ./geometry { Point, squared_distance }
+import ./geometry { Point, double_area, squared_distance }
 
 const leaf_size = 8
 
@@ -90,6 +90,17 @@ pub fn Area.segment(a: Point, b: Point) -> Area { Area.triangle(a, b, b) }
 
 // Testing the sides as well as the bounds is what keeps a long, slanted sliver cheap to search.
 fn Area.meets(self, box: Bounds) -> Bool {
+  // A box is never passed over if it has a point of the area.
+  claim every point: Point {
+    if box.encloses(Bounds.of(point))
+        and @bounds.encloses(Bounds.of(point))
+        and double_area(@a, @b, point) >= 0
+        and double_area(@b, @c, point) >= 0
+        and double_area(@c, @a, point) >= 0 {
+      result
+    }
+  }
+
   if not box.overlaps(@bounds) { return false }
   if box.encloses(@bounds) { return true }
   not (box.is_right_of(@a, @b) or box.is_right_of(@b, @c) or box.is_right_of(@c, @a))

@@ -47,6 +47,8 @@ fn first_corners(outline: Outline) -> List<Bool> {
 
 // Splices in the bridges. Each one is a cut, whose number is its index.
 pub fn build(edit outline: Outline, bridges: [Bridge]) {
+  claim outline.points == old outline.points
+
   // A bridge splits the corner at each of its ends. This lists the pieces that came off each one.
   var pieces = Map<Int, List<Int>>()
   for cut, bridge in bridges {

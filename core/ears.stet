@@ -6,7 +6,7 @@
 import ./bounds { Bounds }
 import ./box_tree { Area, BoxTree }
 import ./geometry { Point, is_between, shape_score, triangle_holds }
-import ./mesh { Mesh, MeshBuilder }
+import ./mesh { Mesh, MeshBuilder, winds_counterclockwise }
 import ./outline { Outline }
 
 // A convex corner that's waiting to be tried. It's out of date if the corner has been queued again
@@ -24,8 +24,13 @@ type Clipper {
 }
 
 pub fn clip(take outline: Outline, bridge_count: Size) -> Mesh {
+  claim winds_counterclockwise(result, old outline.points)
+
   var clipper = Clipper.new(outline, bridge_count)
   while clipper.candidates.pop(is_better) is some(candidate) {
+    invariant clipper.outline.points == old outline.points
+    invariant winds_counterclockwise(clipper.builder.mesh, clipper.outline.points)
+
     // A corner that fails is dropped. A point in its triangle can't be snipped away while the
     // triangle stands, so the corner needs another try only when it gets a new neighbor.
     is_current = candidate.version == clipper.versions[candidate.corner]
@@ -77,6 +82,8 @@ fn Clipper.queue(edit self, corner: Int) {
 }
 
 fn Clipper.is_ear(self, corner: Int) -> Bool {
+  claim if result { @outline.is_convex(corner) }
+
   (a, b, c) = @outline.triangle_at(corner)
   if not @outline.is_convex(corner) { return false }
 
@@ -90,6 +97,11 @@ fn Clipper.is_ear(self, corner: Int) -> Bool {
 }
 
 fn Clipper.snip(edit self, ear: Int) {
+  proved require @outline.is_convex(ear)
+  proved require winds_counterclockwise(@builder.mesh, @outline.points)
+  claim @outline.points == old @outline.points
+  claim winds_counterclockwise(@builder.mesh, @outline.points)
+
   tip = @outline.corners[ear]
   before = @outline.corners[tip.previous]
   after = @outline.corners[tip.next]

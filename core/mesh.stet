@@ -1,5 +1,7 @@
 // The result of a triangulation, and the bookkeeping that finds which triangles share an edge.
 
+import ./geometry { Point, double_area }
+
 pub data Mesh {
   // Each triangle is three indexes of vertices, in counterclockwise order if y points up.
   triangles: List<[Int; 3]>,
@@ -7,6 +9,16 @@ pub data Mesh {
   // neighbors[t][s] is the triangle that shares side s of triangle t, or none if that side is on
   // the boundary or on a hole. Side s runs from triangles[t][s] to triangles[t][(s + 1) % 3].
   neighbors: List<[Int?; 3]>,
+}
+
+// Whether every triangle is three of these points, winds counterclockwise and isn't flat.
+pub spec fn winds_counterclockwise(mesh: Mesh, points: [Point]) -> Bool {
+  every triangle in mesh.triangles {
+    0 <= triangle[0] < points.size
+      and 0 <= triangle[1] < points.size
+      and 0 <= triangle[2] < points.size
+      and double_area(points[triangle[0]], points[triangle[1]], points[triangle[2]]) > 0
+  }
 }
 
 data Side { triangle: Int, side: Int }
@@ -30,6 +42,8 @@ pub fn MeshBuilder.new_cut(edit self) -> Int {
 
 // Adds a triangle, given the cut that each of its sides lies on, if any.
 pub fn MeshBuilder.add(edit self, vertices: [Int; 3], cuts: [Int?; 3]) {
+  claim @mesh.triangles == old @mesh.triangles + [vertices]
+
   triangle = @mesh.triangles.size
   @mesh.triangles.push(vertices)
   @mesh.neighbors.push([none, none, none])

@@ -44,6 +44,8 @@ type Sweep {
 }
 
 pub fn trace(take points: List<Point>, rings: [Ring]) -> Tracing fails Problem {
+  claim if succeeds { result.outline.points == old points }
+
   vertices = in_sweep_order(points, rings)
   var sweep = Sweep {
     outline: Outline { points, corners: [] },
