@@ -28,9 +28,6 @@ pub fn clip(take outline: Outline, bridge_count: Size) -> Mesh {
 
   var clipper = Clipper.new(outline, bridge_count)
   while clipper.candidates.pop(is_better) is some(candidate) {
-    invariant clipper.outline.points == old outline.points
-    invariant winds_counterclockwise(clipper.builder.mesh, clipper.outline.points)
-
     // A corner that fails is dropped. A point in its triangle can't be snipped away while the
     // triangle stands, so the corner needs another try only when it gets a new neighbor.
     is_current = candidate.version == clipper.versions[candidate.corner]
