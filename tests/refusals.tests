@@ -22,6 +22,12 @@ test "a bow tie is refused even if it has a vertex at its knot" {
   expect mesh_of([(0, 0), (2, 2), (4, 4), (4, 0), (0, 4)]) fails :misplaced_ring(1)
 }
 
+test "a crossing is found even if a hole keeps its edges apart until they meet" {
+  bow_tie: Ring = [(0, 0), (8, 8), (8, 0), (0, 8)]
+  hole: Ring = [(1, 3), (4, 4), (1, 5)]
+  expect earclip.triangulate(bow_tie, [hole], spot => spot) fails :edges_cross(0, 2)
+}
+
 test "a spike with no width is refused" {
   expect mesh_of([(0, 0), (4, 0), (9, 0), (4, 0), (0, 4)]) fails :edges_overlap(1, 2)
 }
