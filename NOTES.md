@@ -16,3 +16,9 @@
 5. A bridge never crosses an edge or an earlier bridge.
 6. The table names two triangles as neighbors exactly when they share an edge.
 7. A polygon that makes sense is never refused, and one that doesn't is never silently filled.
+
+## Other rules that a user would notice
+- A polygon with several faults is refused for one of them. A flat ring is reported before any other.
+- The same input always gives the same mesh, and its triangles are in the order they were snipped.
+- Rings that touch can part the polygon into pieces. Triangles that meet only at a point aren't
+  neighbors.
