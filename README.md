@@ -50,8 +50,8 @@ Anything else fails with an `earclip.Problem`, where an edge is named by the ver
 | `misplaced_ring(vertex)` | A hole is outside the boundary or in another hole, or a ring passes through itself |
 
 ## Speed
-A million vertices take 1 to 7 seconds and up to 400 MB on most of the shapes in bench/main.stet, and
-about 18 seconds on a star of thin, random spikes. The worst case is quadratic, when many long
+A million vertices take up to 7 seconds and up to 400 MB on most of the shapes in bench/main.stet, and
+about 16 seconds on a star of thin, random spikes. The worst case is quadratic, when many long
 slivers each run close beside many reflex vertices. To time it, run
 `stet build bench/main.stet -o tmp/bench && tmp/bench 100000`.
 
