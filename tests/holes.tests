@@ -44,3 +44,9 @@ test "several holes may share their leftmost point" {
   rings = [square(0, 0, 10)] + blades
   expect flaw_in(mesh_of(rings), rings) is none
 }
+
+test "where rings share a point, the first vertex there stands for them all" {
+  // Vertex 4 is at the boundary's vertex 0, and 7 is at the first hole's vertex 5.
+  mesh = mesh_of([square(0, 0, 10), [(0, 0), (5, 2), (2, 5)], [(5, 2), (8, 2), (8, 5)]])
+  expect Set.of(mesh.triangles.flat_map(triangle => triangle)) == Set.of([0, 1, 2, 3, 5, 6, 8, 9])
+}

@@ -86,6 +86,10 @@ pub fn flaw_in(mesh: Mesh, rings: [Ring]) -> Text? {
     return "a vertex is invented"
   }
 
+  if mesh.triangles.any(triangle => triangle.any(vertex => spots.find(spots[vertex]) != vertex)) {
+    return "a vertex isn't the first at its point"
+  }
+
   triangles = mesh.triangles.map(triangle => triangle.map(vertex => spots[vertex]))
   if triangles.any(triangle => double_area(triangle) <= 0) { return "a triangle winds wrongly" }
 
