@@ -1,6 +1,7 @@
 import earclip { Mesh }
-import ./plain { Ring, Spot, cross, dot, double_area, flaw_in, pieces_of }
+import ./plain { Ring, Spot, double_area, flaw_in, pieces_of }
 import ./polygons { GridSize, grow }
+import ./replay { snips_best_ears }
 
 fn mesh_of(ring: [Spot]) -> Mesh { earclip.triangulate(ring, [], spot => spot) }
 
@@ -85,38 +86,5 @@ test "in random simple polygons too, the best ear is taken first" (seed: u32, gr
   }
 }
 
-// Replays a mesh on its simple counterclockwise ring, and compares each snip with all the others
-// that could have been made.
-fn takes_best_ears(ring: [Spot]) -> Bool {
-  var left = copy ring
-  for triangle in mesh_of(ring).triangles {
-    ears = List
-      .filled_by(left.size, i => {
-        [left[(i + left.size - 1) % left.size], left[i], left[(i + 1) % left.size]]
-      })
-      .filter(ear => is_ear(ear, left))
-
-    taken = [ring[triangle[0]], ring[triangle[1]], ring[triangle[2]]]
-    if not ears.has(taken) { return false }
-    if ears.any(ear => smallest_angle(ear) > smallest_angle(taken) + 1e-12) { return false }
-    left.retain(spot => spot != taken[1])
-  }
-
-  true
-}
-
-fn is_ear(ear: [Spot; 3], ring: [Spot]) -> Bool {
-  [a, b, c] = ear
-  cross(a, b, c) > 0 and ring.all(spot => {
-    ear.has(spot) or cross(a, b, spot) < 0 or cross(b, c, spot) < 0 or cross(c, a, spot) < 0
-  })
-}
-
-fn smallest_angle(triangle: [Spot; 3]) -> F64 {
-  [a, b, c] = triangle
-  min(angle(a, b, c), min(angle(b, c, a), angle(c, a, b)))
-}
-
-fn angle(at: Spot, from: Spot, to: Spot) -> F64 {
-  F64(cross(at, from, to)).atan2(F64(dot(at, from, to)))
-}
+// The ring has to be simple and counterclockwise.
+fn takes_best_ears(ring: Ring) -> Bool { snips_best_ears(mesh_of(ring), ring, [ring]) }
