@@ -1,11 +1,15 @@
 import earclip
+import random
+import ./faults { is_true_of }
 import ./plain { Ring, flaw_in, is_valid }
-import ./polygons { GridSize, grow }
+import ./polygons { GridSize, grow, scribble }
 
 // Returns what the package gets wrong about a polygon, which may or may not be valid.
 fn mistake_on(rings: [Ring]) -> Text? {
   mesh = earclip.triangulate(rings[0], rings[1..], spot => spot) catch problem {
-    return if is_valid(rings) { some("{rings} is refused: {problem}") } else { none }
+    if is_valid(rings) { return "{rings} is refused: {problem}" }
+    if not is_true_of(problem, rings) { return "in {rings}, it's untrue that {problem}" }
+    return none
   }
 
   if not is_valid(rings) { return "{rings} is accepted" }
@@ -23,6 +27,12 @@ test "every ring of five vertices on a 3 by 3 grid is either filled or rightly r
 test "random polygons with holes are either filled or rightly refused" (seed: u32, grid: GridSize) {
   set_time_limit(120s)
   _ = grow(seed, grid, 80, rings => { expect mistake_on(rings) is none })
+}
+
+test "rings with many faults are refused for one that they have" (seed: u32) {
+  set_time_limit(120s)
+  var rng = random.new(seed)
+  for _ in 0..200 { expect mistake_on(scribble(edit rng)) is none }
 }
 
 // Stretching a polygon doesn't change which triangles fit it, so the small one can judge the mesh.

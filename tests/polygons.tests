@@ -19,6 +19,14 @@ pub fn grow(seed: u32, grid: GridSize, attempts: Int, visit: fn([Ring])) -> List
   rings
 }
 
+// A few rings of a few vertices each, which are put anywhere, so they seldom make a polygon.
+pub fn scribble(edit rng: random.Rng) -> List<Ring> {
+  reach = 1 + rng.below(4)
+  List.filled_by(1 + rng.below(4), _ => {
+    List.filled_by(3 + rng.below(4), _ => near((0, 0), edit rng, reach))
+  })
+}
+
 fn changed(take rings: List<Ring>, edit rng: random.Rng, grid: Int) -> List<Ring> {
   number = rng.below(rings.size)
   index = rng.below(rings[number].size)

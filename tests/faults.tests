@@ -1,0 +1,71 @@
+// Judges whether what a refusal names is really at fault, by the same plain geometry.
+
+import earclip { Problem }
+import ./plain { Ring, Segment, Spot, cross, crosses, edges_of, is_within, winding }
+
+pub fn is_true_of(problem: Problem, rings: [Ring]) -> Bool {
+  has_flat_ring = rings.any(ring => is_flat(ring))
+  edges =
+    rings.flat_map(ring => List.filled_by(ring.size, i => (ring[i], ring[(i + 1) % ring.size])))
+  match problem {
+    :flat_boundary => is_flat(rings[0])
+    :flat_hole(hole) => is_flat(rings[1..][hole])
+    :edges_cross(a, b) => not has_flat_ring and a < b and crosses(edges[a], edges[b])
+    :edges_overlap(a, b) => not has_flat_ring and a < b and overlaps(edges[a], edges[b])
+    :misplaced_ring(vertex) => {
+      spots = rings.flat_map(ring => ring)
+      spot = spots[vertex]
+      not has_flat_ring and spots.find(spot) == vertex and is_misplaced_at(spot, rings)
+    }
+  }
+}
+
+fn is_flat(ring: [Spot]) -> Bool {
+  ring.all(a => ring.all(b => ring.all(c => cross(a, b, c) == 0)))
+}
+
+// Two segments share more than a point if two different ends are each on both of them.
+fn overlaps(first: Segment, second: Segment) -> Bool {
+  ends = [first.0, first.1, second.0, second.1]
+  Set.of(ends.filter(end => holds(first, end) and holds(second, end))).size > 1
+}
+
+fn holds(segment: Segment, spot: Spot) -> Bool {
+  spot == segment.0 or spot == segment.1 or is_within(segment.0, segment.1, spot)
+}
+
+const zoom = 100_000
+
+// Whether the rings wind wrongly around some place that's right beside a vertex. A ring that passes
+// through itself may wind either way, so it's taken to wind as it does just above its lowest edge
+// at its least point.
+fn is_misplaced_at(spot: Spot, rings: [Ring]) -> Bool {
+  enlarged = rings.map(ring => ring.map(((x, y)) => (x * zoom, y * zoom)))
+  directions = List.filled_by(rings.size, i => {
+    least = rings[i].min() else panic("a ring that isn't flat has points")
+    windings = places_around(least, [rings[i]]).map(place => winding(enlarged[i], place))
+    (windings.first_where(laps => laps != 0) else 0).sign()
+  })
+
+  places_around(spot, rings).any(place => {
+    laps = List.filled_by(rings.size, i => winding(enlarged[i], place) * directions[i])
+    laps.any(count => count is not 0 | 1) or laps[1..].sum() > laps[0]
+  })
+}
+
+// A place in each wedge between the edges that reach a spot, counterclockwise from straight down.
+// They're zoomed in, so as to be nearer to the spot than any other edge is.
+fn places_around(spot: Spot, rings: [Ring]) -> List<Spot> {
+  // The axes keep each wedge narrow enough that the sum of its sides points into it.
+  var rays: List<Spot> = [(0, -1), (1, 0), (0, 1), (-1, 0)]
+  for edge in rings.flat_map(ring => edges_of(ring)).filter(edge => holds(edge, spot)) {
+    for end in [edge.0, edge.1].filter(end => end != spot) {
+      (x, y) = (end.0 - spot.0, end.1 - spot.1)
+      rays.push((x / x.gcd(y), y / x.gcd(y)))
+    }
+  }
+
+  rays.sort_by(((x, y)) => (x < 0, F64(x).atan2(F64(-y))))
+  rays.dedup()
+  edges_of(rays).map(((a, b)) => (spot.0 * zoom + a.0 + b.0, spot.1 * zoom + a.1 + b.1))
+}
