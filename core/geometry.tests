@@ -33,3 +33,9 @@ test "a score depends on a triangle's shape, and not on its size or place" {
   expect shape_score(at(highest - 3, 0), at(highest, 0), at(highest - 3, 1)) == 0.1
   expect shape_score(at(lowest, lowest), at(highest, lowest), at(lowest, highest)) == 0.5
 }
+
+test "a score is the same if only some of a triangle's spans are too long for an Int" {
+  unit = 1 << 61
+  expect shape_score(at(-3 * unit, 0), at(3 * unit, unit), at(0, 2 * unit))
+    == shape_score(at(-3, 0), at(3, 1), at(0, 2))
+}
