@@ -23,24 +23,53 @@ pub fn triangulate<Vertex>(
   holes: [List<Vertex>],
   position: fn(Vertex) -> (Int, Int),
 ) -> Mesh fails Problem {
-  var points = List<Point>()
-  for vertex in boundary { points.push(point_at(position(vertex))) }
-  for hole in holes {
-    for vertex in hole { points.push(point_at(position(vertex))) }
-  }
+  spec polygon = polygon_of(boundary, holes, position)
+  spec numbered = polygon.flat_map(ring => ring)
 
-  triangulate_points(points, [boundary.size] + holes.map(hole => hole.size))
-}
-
-fn point_at(position: (Int, Int)) -> Point { Point { x: position.0, y: position.1 } }
-
-fn triangulate_points(take points: List<Point>, ring_sizes: [Int]) -> Mesh fails Problem {
   // No vertex is invented, and every triangle winds the same way.
-  claim if succeeds { mesh.winds_counterclockwise(result, old points) }
+  claim if succeeds { mesh.winds_counterclockwise(result, numbered) }
 
-  ring_list = rings.divide(points, ring_sizes)
+  points = read_points(boundary, holes, position)
+  ring_list = rings.divide(points, [boundary.size] + holes.map(hole => hole.size))
   var tracing = sweep.trace(points, ring_list)
   chosen = bridges.choose(tracing.outline, tracing.sight_lines)
   bridges.build(edit tracing.outline, chosen)
   ears.clip(take tracing.outline, chosen.size)
 }
+
+// The points of the boundary, and then those of each hole.
+spec fn polygon_of<Vertex: Exact>(
+  boundary: [Vertex],
+  holes: [List<Vertex>],
+  position: fn(Vertex) -> (Int, Int),
+) -> List<List<Point>> {
+  ([boundary] + holes).map(ring => {
+    ring.map(vertex => Point { x: position(vertex).0, y: position(vertex).1 })
+  })
+}
+
+fn read_points<Vertex>(
+  boundary: [Vertex],
+  holes: [List<Vertex>],
+  position: fn(Vertex) -> (Int, Int),
+) -> List<Point> {
+  spec polygon = polygon_of(boundary, holes, position)
+  claim result == polygon.flat_map(ring => ring)
+
+  var points = List<Point>()
+  for vertex in boundary { points.push(point_at(position(vertex))) }
+  for number, hole in holes {
+    invariant points == polygon[..number + 1].flat_map(ring => ring)
+
+    spec earlier = points
+    for index, vertex in hole {
+      invariant points == earlier + polygon[number + 1][..index]
+
+      points.push(point_at(position(vertex)))
+    }
+  }
+
+  points
+}
+
+fn point_at(position: (Int, Int)) -> Point { Point { x: position.0, y: position.1 } }
