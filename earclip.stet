@@ -2,6 +2,7 @@
 
 pub module
 
+import ./core/audit
 import ./core/bridges
 import ./core/ears
 import ./core/geometry { Point }
@@ -32,6 +33,7 @@ pub fn triangulate<Vertex>(
   points = read_points(boundary, holes, position)
   ring_list = rings.divide(points, [boundary.size] + holes.map(hole => hole.size))
   var tracing = sweep.trace(points, ring_list)
+  if not audit.passes(tracing.outline, ring_list) { panic("the outline matches the polygon") }
   chosen = bridges.choose(tracing.outline, tracing.sight_lines)
   bridges.build(edit tracing.outline, chosen)
   ears.clip(take tracing.outline, chosen.size)

@@ -1,5 +1,6 @@
 // The outline of what's still to be cut into triangles, as loops of linked corners.
 
+import ./area
 import ./geometry { Point, Turn, turn }
 
 // What has to be filled is on the left of the path from `previous` through this corner to `next`.
@@ -10,8 +11,45 @@ pub data Corner { vertex: Int, previous: Int, next: Int, cut: Int? = none }
 // it.
 pub data Outline { points: List<Point>, corners: List<Corner> }
 
+// `from` and `to` are vertices.
+pub spec data Edge { from: Int, to: Int, cut: Int? }
+
+pub spec fn Edge.area(self, points: [Point]) -> Int {
+  from = points.get(@from) else return 0
+  to = points.get(@to) else return 0
+  area.of_edge(from, to)
+}
+
 // `from` is a corner that juts out to the left, and `to` is an earlier one that it can see.
 pub data Bridge { from: Int, to: Int }
+
+// Whether the corners form closed loops, which can be followed either way.
+pub spec fn Outline.is_linked(self) -> Bool {
+  every corner in 0..@corners.size { @is_linked_at(corner) }
+}
+
+pub spec fn Outline.is_linked_at(self, index: Int) -> Bool {
+  @corners.get(index) is some(corner)
+    and 0 <= corner.vertex < @points.size
+    and 0 <= corner.next < @corners.size
+    and @corners[corner.next].previous == index
+    and 0 <= corner.previous < @corners.size
+    and @corners[corner.previous].next == index
+}
+
+// The edge that leaves each corner. Proofs describe a change to the links by what it does to these.
+pub spec fn Outline.edges(self) -> List<Edge> {
+  @corners.map(corner => {
+    Edge {
+      from: corner.vertex,
+      to: (@corners.get(corner.next) else corner).vertex,
+      cut: corner.cut,
+    }
+  })
+}
+
+// Twice the area that's still to be filled.
+pub spec fn Outline.area(self) -> Int { @edges().sum(edge => edge.area(@points)) }
 
 pub fn Outline.point(self, corner: Int) -> Point { @points[@corners[corner].vertex] }
 

@@ -8,6 +8,13 @@ pub data Ring { start: Int, end: Int, fills_left: Bool }
 
 pub const boundary = 0
 
+// The points of each ring.
+pub spec fn polygon_in(points: [Point], rings: [Ring]) -> List<List<Point>> {
+  rings.map(ring => {
+    if 0 <= ring.start <= ring.end <= points.size { points[ring.start..ring.end] } else { [] }
+  })
+}
+
 // Divides points into rings of the given sizes: the boundary, and then the holes.
 pub fn divide(points: [Point], sizes: [Int]) -> List<Ring> fails Problem {
   var rings = List<Ring>(), start = 0

@@ -1,0 +1,64 @@
+// Checks the sweep's work, which rests on more geometry than is proved. The proofs about bridges
+// and ears start from what's checked here.
+
+import big
+import ./area { Tally }
+import ./geometry { Point }
+import ./outline { Outline }
+import ./rings { Ring, polygon_in }
+
+// Whether an outline is made of closed loops that enclose just as much as the rings do.
+pub fn passes(outline: Outline, rings: [Ring]) -> Bool {
+  claim if result { outline.is_linked() }
+  claim if result {
+    outline.area() == area.of_polygon(polygon_in(outline.points, rings))
+  }
+
+  has_closed_loops(outline)
+    and outline_area(outline).compare(polygon_area(outline.points, rings)) == 0
+}
+
+fn has_closed_loops(outline: Outline) -> Bool {
+  claim result == outline.is_linked()
+
+  corners = outline.corners[..]
+  for index, corner in corners {
+    invariant every earlier in 0..index { outline.is_linked_at(earlier) }
+
+    if not 0 <= corner.vertex < outline.points.size { return false }
+    if corners.get(corner.next)?.previous != index { return false }
+    if corners.get(corner.previous)?.next != index { return false }
+  }
+
+  true
+}
+
+fn outline_area(outline: Outline) -> big.Integer {
+  proved require outline.is_linked()
+  claim result.value() == outline.area()
+
+  var tally = Tally.new()
+  for index, corner in outline.corners {
+    invariant tally.value() == outline.edges()[..index].sum(edge => edge.area(outline.points))
+
+    tally.add_edge(outline.point(index), outline.point(corner.next))
+  }
+
+  tally.total()
+}
+
+fn polygon_area(points: [Point], rings: [Ring]) -> big.Integer {
+  spec polygon = polygon_in(points, rings)
+  claim result.value() == area.of_polygon(polygon)
+
+  var total = area.inside(points[rings[0].start..rings[0].end])
+  for index, hole in rings[1..] {
+    invariant total.value()
+      == area.of_ring(polygon[0]).abs()
+        - polygon[1..][..index].sum(ring => area.of_ring(ring).abs())
+
+    total = total.sub(area.inside(points[hole.start..hole.end]))
+  }
+
+  total
+}
