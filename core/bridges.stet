@@ -47,11 +47,16 @@ fn first_corners(outline: Outline) -> List<Bool> {
 
 // Splices in the bridges. Each one is a cut, whose number is its index.
 pub fn build(edit outline: Outline, bridges: [Bridge]) {
-  claim outline.points == old outline.points
+  proved require outline.is_linked()
+  claim outline.points == old outline.points and outline.is_linked()
+  claim outline.area() == (old outline).area()
 
   // A bridge splits the corner at each of its ends. This lists the pieces that came off each one.
   var pieces = Map<Int, List<Int>>()
   for cut, bridge in bridges {
+    invariant outline.points == old outline.points and outline.is_linked()
+    invariant outline.area() == (old outline).area()
+
     hole = outline.point(bridge.from)
     landing = if outline.faces(bridge.to, hole) {
       bridge.to

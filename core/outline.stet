@@ -20,6 +20,11 @@ pub spec fn Edge.area(self, points: [Point]) -> Int {
   area.of_edge(from, to)
 }
 
+// The two sides of a cut.
+pub spec fn both_ways(from: Int, to: Int, cut: Int) -> List<Edge> {
+  [Edge { from, to, cut }, Edge { from: to, to: from, cut }]
+}
+
 // `from` is a corner that juts out to the left, and `to` is an earlier one that it can see.
 pub data Bridge { from: Int, to: Int }
 
@@ -85,6 +90,12 @@ pub fn Outline.link(edit self, from: Int, to: Int) {
 // Makes two loops into one, by a cut between a corner of each. Both corners keep the edge that
 // leaves them, and give the edge that arrives to a new corner. Returns those new corners.
 pub fn Outline.splice(edit self, a: Int, b: Int, cut: Int) -> (Int, Int) {
+  proved require @is_linked() and 0 <= a < @corners.size and 0 <= b < @corners.size and a != b
+  spec before = old self
+  claim @points == before.points and @is_linked()
+  claim @edges()
+    == before.edges() + both_ways(before.corners[a].vertex, before.corners[b].vertex, cut)
+
   new_a = @split_off(a, cut)
   new_b = @split_off(b, cut)
   @link(new_a, b)
