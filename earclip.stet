@@ -2,6 +2,7 @@
 
 pub module
 
+import ./core/area
 import ./core/audit
 import ./core/bridges
 import ./core/ears
@@ -30,8 +31,17 @@ pub fn triangulate<Vertex>(
   // No vertex is invented, and every triangle winds the same way.
   claim if succeeds { mesh.winds_counterclockwise(result, numbered) }
 
+  // The triangles' areas add up exactly to the polygon's.
+  claim if succeeds {
+    mesh.total_area(result, numbered) == area.of_polygon(polygon)
+  }
+
   points = read_points(boundary, holes, position)
   ring_list = rings.divide(points, [boundary.size] + holes.map(hole => hole.size))
+  prove rings.polygon_in(points, ring_list) == polygon by {
+    rings.divides_as_joined(polygon, ring_list)
+  }
+
   var tracing = sweep.trace(points, ring_list)
   if not audit.passes(tracing.outline, ring_list) { panic("the outline matches the polygon") }
   chosen = bridges.choose(tracing.outline, tracing.sight_lines)

@@ -6,11 +6,11 @@
 import ./bounds { Bounds }
 import ./box_tree { Area, BoxTree }
 import ./geometry { Point, is_between, shape_score, triangle_holds }
-import ./mesh { Mesh, MeshBuilder, winds_counterclockwise }
+import ./mesh { Mesh, MeshBuilder, total_area, winds_counterclockwise }
 import ./outline { Outline }
 
 // A convex corner that's waiting to be tried. It's out of date if the corner has been queued again
-// or snipped since, which changes the corner's version.
+// since, which changes the corner's version.
 data Candidate { score: F64, corner: Int, version: Int }
 
 type Clipper {
@@ -19,22 +19,34 @@ type Clipper {
   obstacle_tree: BoxTree,
   candidates: Heap<Candidate>,
   versions: List<Int>,
-  corners_left: Int,
   builder: MeshBuilder,
 }
 
+spec fn Clipper.is_consistent(self) -> Bool {
+  @outline.is_linked() and winds_counterclockwise(@builder.mesh, @outline.points)
+}
+
+// What's been filled, and what's still to be.
+spec fn Clipper.area(self) -> Int { total_area(@builder.mesh, @outline.points) + @outline.area() }
+
 pub fn clip(take outline: Outline, bridge_count: Size) -> Mesh {
-  claim winds_counterclockwise(result, old outline.points)
+  proved require outline.is_linked()
+  spec whole = old outline
+  claim winds_counterclockwise(result, whole.points)
+  claim total_area(result, whole.points) == whole.area()
 
   var clipper = Clipper.new(outline, bridge_count)
   while clipper.candidates.pop(is_better) is some(candidate) {
+    invariant clipper.is_consistent() and clipper.outline.points == whole.points
+    invariant clipper.area() == whole.area()
+
     // A corner that fails is dropped. A point in its triangle can't be snipped away while the
     // triangle stands, so the corner needs another try only when it gets a new neighbor.
     is_current = candidate.version == clipper.versions[candidate.corner]
     if is_current and clipper.is_ear(candidate.corner) { clipper.snip(candidate.corner) }
   }
 
-  if clipper.corners_left != 0 { panic("every loop that doesn't cross itself has an ear") }
+  if not clipper.outline.is_used_up() { panic("every loop that doesn't cross itself has an ear") }
   (take clipper.builder).finish()
 }
 
@@ -49,7 +61,6 @@ fn Clipper.new(take outline: Outline, bridge_count: Size) -> Clipper {
     outline,
     candidates: Heap(),
     versions: List.filled(size, 0),
-    corners_left: size,
     builder: MeshBuilder.new(bridge_count),
   }
 
@@ -79,7 +90,7 @@ fn Clipper.queue(edit self, corner: Int) {
 }
 
 fn Clipper.is_ear(self, corner: Int) -> Bool {
-  claim if result { @outline.is_convex(corner) }
+  claim if result { @outline.has_triangle_at(corner) }
 
   (a, b, c) = @outline.triangle_at(corner)
   if not @outline.is_convex(corner) { return false }
@@ -94,30 +105,22 @@ fn Clipper.is_ear(self, corner: Int) -> Bool {
 }
 
 fn Clipper.snip(edit self, ear: Int) {
-  proved require @outline.is_convex(ear)
-  proved require winds_counterclockwise(@builder.mesh, @outline.points)
-  claim @outline.points == old @outline.points
-  claim winds_counterclockwise(@builder.mesh, @outline.points)
+  proved require @is_consistent() and @outline.has_triangle_at(ear)
+  claim @is_consistent() and @outline.points == old @outline.points
+  claim @area() == (old self).area()
 
   tip = @outline.corners[ear]
   before = @outline.corners[tip.previous]
   after = @outline.corners[tip.next]
-  is_last_of_loop = after.next == tip.previous
-  base = if is_last_of_loop { after.cut } else { some(@builder.new_cut()) }
-  @builder.add([before.vertex, tip.vertex, after.vertex], [before.cut, tip.cut, base])
-
-  if is_last_of_loop {
-    for corner in [tip.previous, ear, tip.next] { @retire(corner) }
+  vertices = [before.vertex, tip.vertex, after.vertex]
+  if @outline.is_in_last_three(ear) {
+    @builder.add(vertices, [before.cut, tip.cut, after.cut])
+    @outline.remove_loop(ear)
   } else {
-    @retire(ear)
-    @outline.link(tip.previous, tip.next)
-    @outline.corners[tip.previous].cut = base
+    base = @builder.new_cut()
+    @builder.add(vertices, [before.cut, tip.cut, base])
+    @outline.bypass(ear, base)
     @queue(tip.previous)
     @queue(tip.next)
   }
-}
-
-fn Clipper.retire(edit self, corner: Int) {
-  @versions[corner] += 1
-  @corners_left -= 1
 }

@@ -21,6 +21,18 @@ pub spec fn winds_counterclockwise(mesh: Mesh, points: [Point]) -> Bool {
   }
 }
 
+// Twice the area of all the triangles.
+pub spec fn total_area(mesh: Mesh, points: [Point]) -> Int {
+  mesh.triangles.sum(triangle => triangle_area(triangle, points))
+}
+
+pub spec fn triangle_area(triangle: [Int; 3], points: [Point]) -> Int {
+  a = points.get(triangle[0]) else return 0
+  b = points.get(triangle[1]) else return 0
+  c = points.get(triangle[2]) else return 0
+  double_area(a, b, c)
+}
+
 data Side { triangle: Int, side: Int }
 
 // A cut is a numbered segment inside the polygon, which ends up with a triangle on each side.

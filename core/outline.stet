@@ -1,7 +1,7 @@
 // The outline of what's still to be cut into triangles, as loops of linked corners.
 
 import ./area
-import ./geometry { Point, Turn, turn }
+import ./geometry { Point, Turn, double_area, turn }
 
 // What has to be filled is on the left of the path from `previous` through this corner to `next`.
 // The edge to `next` lies on the numbered `cut`, or on one of the polygon's edges if there's none.
@@ -19,6 +19,8 @@ pub spec fn Edge.area(self, points: [Point]) -> Int {
   to = points.get(@to) else return 0
   area.of_edge(from, to)
 }
+
+pub spec fn Edge.retired(self) -> Edge { Edge { from: @from, to: @from, cut: none } }
 
 // The two sides of a cut.
 pub spec fn both_ways(from: Int, to: Int, cut: Int) -> List<Edge> {
@@ -68,7 +70,26 @@ pub fn Outline.turn_at(self, corner: Int) -> Turn {
   turn(a, b, c)
 }
 
-pub fn Outline.is_convex(self, corner: Int) -> Bool { @turn_at(corner) == :left }
+pub fn Outline.is_convex(self, corner: Int) -> Bool {
+  claim result == @has_triangle_at(corner)
+
+  @turn_at(corner) == :left
+}
+
+// Whether a corner and its neighbors make a counterclockwise triangle.
+pub spec fn Outline.has_triangle_at(self, corner: Int) -> Bool {
+  tip = @corners.get(corner) else return false
+  before = @corners.get(tip.previous) else return false
+  after = @corners.get(tip.next) else return false
+  @points.get(before.vertex) is some(a)
+    and @points.get(tip.vertex) is some(b)
+    and @points.get(after.vertex) is some(c)
+    and double_area(a, b, c) > 0
+}
+
+pub fn Outline.is_in_last_three(self, corner: Int) -> Bool {
+  @corners[@corners[corner].next].next == @corners[corner].previous
+}
 
 // Whether the way from a corner to a point starts strictly inside the corner's filled wedge.
 pub fn Outline.faces(self, corner: Int, point: Point) -> Bool {
@@ -109,4 +130,60 @@ fn Outline.split_off(edit self, corner: Int, cut: Int) -> Int {
   @corners.push(Corner { ..original, cut })
   @link(original.previous, piece)
   piece
+}
+
+// Takes a corner out of a loop of more than three, and joins its neighbors by a cut.
+pub fn Outline.bypass(edit self, corner: Int, cut: Int) {
+  proved require @is_linked() and @has_triangle_at(corner)
+  spec before = old self
+  spec previous = before.corners[corner].previous
+  spec arriving = before.edges()[previous]
+  spec leaving = before.edges()[corner]
+  claim @points == before.points and @is_linked()
+  claim @edges()
+    == before.edges()
+      .with_item_at(previous, Edge { from: arriving.from, to: leaving.to, cut })
+      .with_item_at(corner, leaving.retired())
+
+  tip = @corners[corner]
+  @link(tip.previous, tip.next)
+  @corners[tip.previous].cut = cut
+  @retire(corner)
+}
+
+// Takes out all of a loop of three corners.
+pub fn Outline.remove_loop(edit self, corner: Int) {
+  proved require @is_linked() and @has_triangle_at(corner) and @is_in_last_three(corner)
+  spec before = old self
+  spec previous = before.corners[corner].previous
+  spec next = before.corners[corner].next
+  claim @points == before.points and @is_linked()
+  claim @edges()
+    == before.edges()
+      .with_item_at(previous, before.edges()[previous].retired())
+      .with_item_at(corner, before.edges()[corner].retired())
+      .with_item_at(next, before.edges()[next].retired())
+
+  tip = @corners[corner]
+  @retire(tip.previous)
+  @retire(corner)
+  @retire(tip.next)
+}
+
+// A corner that's done with becomes a loop by itself, which has no area and is never convex.
+fn Outline.retire(edit self, corner: Int) {
+  @link(corner, corner)
+  @corners[corner].cut = none
+}
+
+pub fn Outline.is_used_up(self) -> Bool {
+  claim if result {
+    every edge in @edges() { edge.from == edge.to }
+  }
+
+  for index, corner in @corners {
+    if corner.next != index { return false }
+  }
+
+  true
 }

@@ -17,8 +17,12 @@ pub spec fn polygon_in(points: [Point], rings: [Ring]) -> List<List<Point>> {
 
 // Divides points into rings of the given sizes: the boundary, and then the holes.
 pub fn divide(points: [Point], sizes: [Int]) -> List<Ring> fails Problem {
+  claim if succeeds { have_sizes(result, sizes) }
+
   var rings = List<Ring>(), start = 0
   for number, size in sizes {
+    invariant have_sizes(rings, sizes[..number]) and start == sizes[..number].sum()
+
     end = start + size
     is_hole = number != boundary
     if is_flat(points[start..end]) {
@@ -30,6 +34,39 @@ pub fn divide(points: [Point], sizes: [Int]) -> List<Ring> fails Problem {
   }
 
   rings
+}
+
+// Whether the rings have these sizes, and each starts where the one before it ends.
+pub spec fn have_sizes(rings: [Ring], sizes: [Int]) -> Bool {
+  rings.size == sizes.size and every number, ring in rings {
+    ring.start == sizes[..number].sum() and ring.end == ring.start + sizes[number]
+  }
+}
+
+// Dividing a polygon's points gives back its rings.
+pub proof fn divides_as_joined(polygon: [List<Point>], rings: [Ring]) {
+  require have_sizes(rings, polygon.map(ring => ring.size))
+  claim polygon_in(polygon.flat_map(ring => ring), rings) == polygon
+
+  prove every number in 0..rings.size {
+    polygon_in(polygon.flat_map(ring => ring), rings)[number] == polygon[number]
+  } by {
+    finds_ring(polygon, number)
+  }
+}
+
+proof fn finds_ring(polygon: [List<Point>], number: Int) {
+  require 0 <= number < polygon.size
+
+  spec points = polygon.flat_map(ring => ring)
+  spec start = polygon.map(ring => ring.size)[..number].sum()
+  spec end = start + polygon[number].size
+  claim 0 <= start and end <= points.size and points[start..end] == polygon[number]
+
+  earlier = polygon[..number].flat_map(ring => ring)
+  prove polygon == polygon[..number] + [polygon[number]] + polygon[number + 1..]
+  prove points == earlier + polygon[number] + polygon[number + 1..].flat_map(ring => ring)
+  prove earlier.size == start
 }
 
 pub fn Ring.after(self, vertex: Int) -> Int {
