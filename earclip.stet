@@ -36,6 +36,9 @@ pub fn triangulate<Vertex>(
     mesh.total_area(result, numbered) == area.of_polygon(polygon)
   }
 
+  // Triangles that the table calls neighbors do share an edge.
+  claim if succeeds { mesh.neighbors_share_sides(result) }
+
   points = read_points(boundary, holes, position)
   ring_list = rings.divide(points, [boundary.size] + holes.map(hole => hole.size))
   prove rings.polygon_in(points, ring_list) == polygon by {

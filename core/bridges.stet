@@ -3,6 +3,7 @@
 // Every bridge goes left from the leftmost corner of a hole, and holes are taken from left to
 // right. So a bridge always lands on a loop that's already joined to the boundary.
 
+import ./edges { are_paired }
 import ./geometry { Point }
 import ./outline { Bridge, Outline }
 import ./survey { Survey }
@@ -47,15 +48,18 @@ fn first_corners(outline: Outline) -> List<Bool> {
 
 // Splices in the bridges. Each one is a cut, whose number is its index.
 pub fn build(edit outline: Outline, bridges: [Bridge]) {
-  proved require outline.is_linked()
+  proved require outline.is_linked() and outline.has_no_cuts()
   claim outline.points == old outline.points and outline.is_linked()
   claim outline.area() == (old outline).area()
+  claim are_paired(outline.edges(), bridges.size)
 
   // A bridge splits the corner at each of its ends. This lists the pieces that came off each one.
   var pieces = Map<Int, List<Int>>()
   for cut, bridge in bridges {
     invariant outline.points == old outline.points and outline.is_linked()
     invariant outline.area() == (old outline).area()
+
+    invariant are_paired(outline.edges(), cut)
 
     hole = outline.point(bridge.from)
     landing = if outline.faces(bridge.to, hole) {

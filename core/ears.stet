@@ -5,9 +5,12 @@
 
 import ./bounds { Bounds }
 import ./box_tree { Area, BoxTree }
+import ./edges { Edge, are_matched, are_paired }
 import ./geometry { Point, is_between, shape_score, triangle_holds }
-import ./mesh { Mesh, MeshBuilder, total_area, winds_counterclockwise }
+import ./mesh { Mesh, MeshBuilder, neighbors_share_sides, total_area, winds_counterclockwise }
 import ./outline { Outline }
+
+part proofs/ears
 
 // A convex corner that's waiting to be tried. It's out of date if the corner has been queued again
 // since, which changes the corner's version.
@@ -23,17 +26,21 @@ type Clipper {
 }
 
 spec fn Clipper.is_consistent(self) -> Bool {
-  @outline.is_linked() and winds_counterclockwise(@builder.mesh, @outline.points)
+  @outline.is_linked()
+    and winds_counterclockwise(@builder.mesh, @outline.points)
+    and are_paired(@builder.sides + @outline.edges(), @builder.cut_count())
+    and every side in @builder.sides { side.from != side.to }
 }
 
 // What's been filled, and what's still to be.
 spec fn Clipper.area(self) -> Int { total_area(@builder.mesh, @outline.points) + @outline.area() }
 
 pub fn clip(take outline: Outline, bridge_count: Size) -> Mesh {
-  proved require outline.is_linked()
+  proved require outline.is_linked() and are_paired(outline.edges(), bridge_count)
   spec whole = old outline
   claim winds_counterclockwise(result, whole.points)
   claim total_area(result, whole.points) == whole.area()
+  claim neighbors_share_sides(result)
 
   var clipper = Clipper.new(outline, bridge_count)
   while clipper.candidates.pop(is_better) is some(candidate) {
@@ -47,12 +54,20 @@ pub fn clip(take outline: Outline, bridge_count: Size) -> Mesh {
   }
 
   if not clipper.outline.is_used_up() { panic("every loop that doesn't cross itself has an ear") }
+  proof pairs_end_up_matched(
+    clipper.builder.sides,
+    clipper.outline.edges(),
+    clipper.builder.cut_count(),
+  )
   (take clipper.builder).finish()
 }
 
 fn is_better(a: Candidate, b: Candidate) -> Bool { a.score > b.score }
 
 fn Clipper.new(take outline: Outline, bridge_count: Size) -> Clipper {
+  claim result.outline == old outline and result.builder.cut_count() == bridge_count
+  claim result.builder.mesh.triangles.is_empty()
+
   size = outline.corners.size
   obstacles = find_obstacles(outline)
   var clipper = Clipper {
@@ -114,10 +129,19 @@ fn Clipper.snip(edit self, ear: Int) {
   after = @outline.corners[tip.next]
   vertices = [before.vertex, tip.vertex, after.vertex]
   if @outline.is_in_last_three(ear) {
+    proof removal_keeps_pairs(
+      @builder.sides,
+      @outline.edges(),
+      tip.previous,
+      ear,
+      tip.next,
+      @builder.cut_count(),
+    )
     @builder.add(vertices, [before.cut, tip.cut, after.cut])
     @outline.remove_loop(ear)
   } else {
     base = @builder.new_cut()
+    proof bypass_keeps_pairs(@builder.sides, @outline.edges(), tip.previous, ear, base)
     @builder.add(vertices, [before.cut, tip.cut, base])
     @outline.bypass(ear, base)
     @queue(tip.previous)

@@ -1,6 +1,9 @@
 // The result of a triangulation, and the bookkeeping that finds which triangles share an edge.
 
+import ./edges { Edge, are_matched, count_on, sides_of }
 import ./geometry { Point, double_area }
+
+part proofs/mesh
 
 pub data Mesh {
   // Each triangle is three indexes of vertices, in counterclockwise order if y points up.
@@ -33,19 +36,48 @@ pub spec fn triangle_area(triangle: [Int; 3], points: [Point]) -> Int {
   double_area(a, b, c)
 }
 
+// Whether each neighbor in the table has the same side, running the other way, and agrees.
+pub spec fn neighbors_share_sides(mesh: Mesh) -> Bool {
+  mesh.neighbors.size == mesh.triangles.size and every triangle in 0..mesh.triangles.size {
+    every side in 0..3 { is_shared_back(mesh, triangle, side) }
+  }
+}
+
+spec fn is_shared_back(mesh: Mesh, triangle: Int, side: Int) -> Bool {
+  require mesh.neighbors.size == mesh.triangles.size
+  require 0 <= triangle < mesh.triangles.size, 0 <= side < 3
+
+  neighbor = mesh.neighbors[triangle][side] else return true
+  0 <= neighbor < mesh.triangles.size and any back in 0..3 {
+    mesh.triangles[neighbor][back] == mesh.triangles[triangle][(side + 1) % 3]
+      and mesh.triangles[neighbor][(back + 1) % 3] == mesh.triangles[triangle][side]
+      and mesh.neighbors[neighbor][back] == triangle
+  }
+}
+
 data Side { triangle: Int, side: Int }
 
 // A cut is a numbered segment inside the polygon, which ends up with a triangle on each side.
-// `first_sides` has, for each cut, the one of the two that was added first.
-pub type MeshBuilder { pub readonly mesh: Mesh, first_sides: List<Side?> }
+// `first_sides` has, for each cut, the one of the two that was added first. `sides` has all those
+// that have been added, three for each triangle.
+pub type MeshBuilder {
+  pub readonly mesh: Mesh,
+  first_sides: List<Side?>,
+  pub readonly sides: ProofOnly<List<Edge>>,
+}
+  claim @sides.size == 3 * @mesh.triangles.size
+  claim is_right_so_far(@mesh, @first_sides, @sides)
 
 // Starts with some cuts already made, which are numbered from 0.
 pub fn MeshBuilder.new(cut_count: Size) -> MeshBuilder {
   MeshBuilder {
     mesh: Mesh { triangles: [], neighbors: [] },
     first_sides: List.filled(cut_count, none),
+    sides: proof_only([]),
   }
 }
+
+pub spec fn MeshBuilder.cut_count(self) -> Int { @first_sides.size }
 
 pub fn MeshBuilder.new_cut(edit self) -> Int {
   @first_sides.push(none)
@@ -55,13 +87,22 @@ pub fn MeshBuilder.new_cut(edit self) -> Int {
 // Adds a triangle, given the cut that each of its sides lies on, if any.
 pub fn MeshBuilder.add(edit self, vertices: [Int; 3], cuts: [Int?; 3]) {
   claim @mesh.triangles == old @mesh.triangles + [vertices]
+  claim @cut_count() == (old self).cut_count()
+  claim @sides == old @sides + sides_of(vertices, cuts)
 
   triangle = @mesh.triangles.size
   @mesh.triangles.push(vertices)
   @mesh.neighbors.push([none, none, none])
   for side in 0..3 {
+    invariant @mesh.triangles == old @mesh.triangles + [vertices]
+    invariant @first_sides.size == old @first_sides.size
+    invariant @sides == old @sides + sides_of(vertices, cuts)[..side]
+    invariant is_right_so_far(@mesh, @first_sides, @sides)
+
+    @sides = proof_only(@sides + [sides_of(vertices, cuts)[side]])
     cut = cuts[side] else continue
     if @first_sides[cut] is some(other) {
+      proof counts_both(@sides[..@sides.size - 1], other.number())
       @mesh.neighbors[triangle][side] = other.triangle
       @mesh.neighbors[other.triangle][other.side] = triangle
     } else {
@@ -70,4 +111,10 @@ pub fn MeshBuilder.add(edit self, vertices: [Int; 3], cuts: [Int?; 3]) {
   }
 }
 
-pub fn MeshBuilder.finish(take self) -> Mesh { take @mesh }
+pub fn MeshBuilder.finish(take self) -> Mesh {
+  proved require are_matched(@sides)
+  claim result == old @mesh and neighbors_share_sides(result)
+
+  proof table_is_right(@mesh, @first_sides, @sides)
+  take @mesh
+}

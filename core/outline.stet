@@ -1,6 +1,6 @@
 // The outline of what's still to be cut into triangles, as loops of linked corners.
 
-import ./area
+import ./edges { Edge, both_ways }
 import ./geometry { Point, Turn, double_area, turn }
 
 // What has to be filled is on the left of the path from `previous` through this corner to `next`.
@@ -10,22 +10,6 @@ pub data Corner { vertex: Int, previous: Int, next: Int, cut: Int? = none }
 // `points` has a point for each of the caller's vertices, and a corner's `vertex` is an index in
 // it.
 pub data Outline { points: List<Point>, corners: List<Corner> }
-
-// `from` and `to` are vertices.
-pub spec data Edge { from: Int, to: Int, cut: Int? }
-
-pub spec fn Edge.area(self, points: [Point]) -> Int {
-  from = points.get(@from) else return 0
-  to = points.get(@to) else return 0
-  area.of_edge(from, to)
-}
-
-pub spec fn Edge.retired(self) -> Edge { Edge { from: @from, to: @from, cut: none } }
-
-// The two sides of a cut.
-pub spec fn both_ways(from: Int, to: Int, cut: Int) -> List<Edge> {
-  [Edge { from, to, cut }, Edge { from: to, to: from, cut }]
-}
 
 // `from` is a corner that juts out to the left, and `to` is an earlier one that it can see.
 pub data Bridge { from: Int, to: Int }
@@ -53,6 +37,10 @@ pub spec fn Outline.edges(self) -> List<Edge> {
       cut: corner.cut,
     }
   })
+}
+
+pub spec fn Outline.has_no_cuts(self) -> Bool {
+  every corner in @corners { corner.cut is none }
 }
 
 // Twice the area that's still to be filled.

@@ -45,6 +45,7 @@ type Sweep {
 
 pub fn trace(take points: List<Point>, rings: [Ring]) -> Tracing fails Problem {
   claim if succeeds { result.outline.points == old points }
+  claim if succeeds { result.outline.has_no_cuts() }
 
   vertices = in_sweep_order(points, rings)
   var sweep = Sweep {
