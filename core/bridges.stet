@@ -3,7 +3,7 @@
 // Every bridge goes left from the leftmost corner of a hole, and holes are taken from left to
 // right. So a bridge always lands on a loop that's already joined to the boundary.
 
-import ./edges { are_paired }
+import ./edges { adds_only_cuts, are_paired }
 import ./geometry { Point }
 import ./outline { Bridge, Outline }
 import ./survey { Survey }
@@ -52,6 +52,7 @@ pub fn build(edit outline: Outline, bridges: [Bridge]) {
   claim outline.points == old outline.points and outline.is_linked()
   claim outline.area() == (old outline).area()
   claim are_paired(outline.edges(), bridges.size)
+  claim adds_only_cuts(outline.edges(), (old outline).edges())
 
   // A bridge splits the corner at each of its ends. This lists the pieces that came off each one.
   var pieces = Map<Int, List<Int>>()
@@ -60,6 +61,7 @@ pub fn build(edit outline: Outline, bridges: [Bridge]) {
     invariant outline.area() == (old outline).area()
 
     invariant are_paired(outline.edges(), cut)
+    invariant adds_only_cuts(outline.edges(), (old outline).edges())
 
     hole = outline.point(bridge.from)
     landing = if outline.faces(bridge.to, hole) {

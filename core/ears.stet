@@ -5,9 +5,11 @@
 
 import ./bounds { Bounds }
 import ./box_tree { Area, BoxTree }
-import ./edges { Edge, are_matched, are_paired }
+import ./edges { Edge, adds_only_cuts, are_matched, are_paired }
 import ./geometry { Point, is_between, shape_score, triangle_holds }
-import ./mesh { Mesh, MeshBuilder, neighbors_share_sides, total_area, winds_counterclockwise }
+import ./mesh {
+  Mesh, MeshBuilder, is_open_only_at, neighbors_share_sides, total_area, winds_counterclockwise,
+}
 import ./outline { Outline }
 
 part proofs/ears
@@ -28,9 +30,12 @@ type Clipper {
 spec fn Clipper.is_consistent(self) -> Bool {
   @outline.is_linked()
     and winds_counterclockwise(@builder.mesh, @outline.points)
-    and are_paired(@builder.sides + @outline.edges(), @builder.cut_count())
+    and are_paired(@edges(), @builder.cut_count())
     and every side in @builder.sides { side.from != side.to }
 }
+
+// Each edge is either the side of a triangle by now, or still in the outline.
+spec fn Clipper.edges(self) -> List<Edge> { @builder.sides + @outline.edges() }
 
 // What's been filled, and what's still to be.
 spec fn Clipper.area(self) -> Int { total_area(@builder.mesh, @outline.points) + @outline.area() }
@@ -41,11 +46,13 @@ pub fn clip(take outline: Outline, bridge_count: Size) -> Mesh {
   claim winds_counterclockwise(result, whole.points)
   claim total_area(result, whole.points) == whole.area()
   claim neighbors_share_sides(result)
+  claim is_open_only_at(result, whole.edges())
 
   var clipper = Clipper.new(outline, bridge_count)
   while clipper.candidates.pop(is_better) is some(candidate) {
     invariant clipper.is_consistent() and clipper.outline.points == whole.points
     invariant clipper.area() == whole.area()
+    invariant adds_only_cuts(clipper.edges(), whole.edges())
 
     // A corner that fails is dropped. A point in its triangle can't be snipped away while the
     // triangle stands, so the corner needs another try only when it gets a new neighbor.
@@ -123,6 +130,7 @@ fn Clipper.snip(edit self, ear: Int) {
   proved require @is_consistent() and @outline.has_triangle_at(ear)
   claim @is_consistent() and @outline.points == old @outline.points
   claim @area() == (old self).area()
+  claim adds_only_cuts(@edges(), (old self).edges())
 
   tip = @outline.corners[ear]
   before = @outline.corners[tip.previous]

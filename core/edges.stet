@@ -53,3 +53,10 @@ pub spec fn are_matched(sides: [Edge]) -> Bool {
     }
   }
 }
+
+// Whether each of these edges that's on no cut was there originally, or else is retired.
+pub spec fn adds_only_cuts(edges: [Edge], original: [Edge]) -> Bool {
+  every edge in edges {
+    edge.cut is not none or edge.from == edge.to or original.has(edge)
+  }
+}

@@ -55,6 +55,17 @@ spec fn is_shared_back(mesh: Mesh, triangle: Int, side: Int) -> Bool {
   }
 }
 
+// Whether each side that has no neighbor is one of these edges.
+pub spec fn is_open_only_at(mesh: Mesh, edges: [Edge]) -> Bool {
+  mesh.neighbors.size == mesh.triangles.size and every triangle, vertices in mesh.triangles {
+    every side in 0..3 {
+      if mesh.neighbors[triangle][side] is none {
+        edges.has(Edge { from: vertices[side], to: vertices[(side + 1) % 3], cut: none })
+      }
+    }
+  }
+}
+
 data Side { triangle: Int, side: Int }
 
 // A cut is a numbered segment inside the polygon, which ends up with a triangle on each side.
@@ -114,6 +125,7 @@ pub fn MeshBuilder.add(edit self, vertices: [Int; 3], cuts: [Int?; 3]) {
 pub fn MeshBuilder.finish(take self) -> Mesh {
   proved require are_matched(@sides)
   claim result == old @mesh and neighbors_share_sides(result)
+  claim is_open_only_at(result, old @sides)
 
   proof table_is_right(@mesh, @first_sides, @sides)
   take @mesh

@@ -50,10 +50,13 @@ proof fn counts_both(edges: [Edge], first: Int) {
 proof fn table_is_right(mesh: Mesh, first_sides: [Side?], sides: [Edge]) {
   require sides.size == 3 * mesh.triangles.size and is_right_so_far(mesh, first_sides, sides)
   require are_matched(sides)
-  claim neighbors_share_sides(mesh)
+  claim neighbors_share_sides(mesh) and is_open_only_at(mesh, sides)
 
   prove every triangle in 0..mesh.triangles.size {
-    every side in 0..3 { is_shared_back(mesh, triangle, side) }
+    every side in 0..3 {
+      is_shared_back(mesh, triangle, side)
+        and (mesh.neighbors[triangle][side] is not none or sides[3 * triangle + side].cut is none)
+    }
   } by {
     side_is_right(mesh, first_sides, sides, triangle, side)
   }
@@ -63,6 +66,7 @@ proof fn side_is_right(mesh: Mesh, first_sides: [Side?], sides: [Edge], triangle
   require sides.size == 3 * mesh.triangles.size and is_right_so_far(mesh, first_sides, sides)
   require are_matched(sides), 0 <= triangle < mesh.triangles.size, 0 <= side < 3
   claim is_shared_back(mesh, triangle, side)
+  claim if mesh.neighbors[triangle][side] is none { sides[3 * triangle + side].cut is none }
 
   number = 3 * triangle + side
   prove neighbor_at(mesh, number) == mesh.neighbors[triangle][side]
