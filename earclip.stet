@@ -39,6 +39,9 @@ pub fn triangulate<Vertex>(
   // Triangles that the table calls neighbors do share an edge.
   claim if succeeds { mesh.neighbors_share_sides(result) }
 
+  // A side has a neighbor, unless it's on the boundary or a hole.
+  claim if succeeds { mesh.is_open_only_along(result, numbered, polygon) }
+
   points = read_points(boundary, holes, position)
   ring_list = rings.divide(points, [boundary.size] + holes.map(hole => hole.size))
   prove rings.polygon_in(points, ring_list) == polygon by {

@@ -11,6 +11,12 @@ pub type CursorList<T: Plain> { chunks: List<List<T>>, chunk: Int, offset: Int }
 
 pub fn CursorList.new() -> CursorList<T> { CursorList { chunks: [[]], chunk: 0, offset: 0 } }
 
+pub spec fn CursorList.all(self, passes: fn(T) -> Bool) -> Bool {
+  every items in @chunks {
+    every item in items { passes(item) }
+  }
+}
+
 // Puts the cursor after the items that pass a test, all of which have to come before the others.
 pub fn CursorList.move_past(edit self, passes: fn(T) -> Bool) {
   @chunk = @chunks[..@chunks.size - 1].partition_point(items => passes(items[items.size - 1]))

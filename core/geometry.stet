@@ -15,6 +15,23 @@ pub spec fn double_area(a: Point, b: Point, c: Point) -> Int {
   (b.x - a.x) * (c.y - a.y) - (b.y - a.y) * (c.x - a.x)
 }
 
+// Whether a point is on the segment ab, which includes its ends.
+pub spec fn is_on(a: Point, b: Point, point: Point) -> Bool {
+  double_area(a, b, point) == 0 and (a <= point <= b or b <= point <= a)
+}
+
+// Whether the segment pq lies along one edge of one of these rings.
+pub spec fn is_along(polygon: [List<Point>], p: Point, q: Point) -> Bool {
+  opaque
+
+  any ring in polygon {
+    any index, from in ring {
+      is_on(from, ring[(index + 1) % ring.size], p)
+        and is_on(from, ring[(index + 1) % ring.size], q)
+    }
+  }
+}
+
 // Which way a path from a to b has to turn to reach c.
 pub fn turn(a: Point, b: Point, c: Point) -> Turn {
   claim (result == :left) == (double_area(a, b, c) > 0)

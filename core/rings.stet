@@ -18,6 +18,9 @@ pub spec fn polygon_in(points: [Point], rings: [Ring]) -> List<List<Point>> {
 // Divides points into rings of the given sizes: the boundary, and then the holes.
 pub fn divide(points: [Point], sizes: [Int]) -> List<Ring> fails Problem {
   claim if succeeds { have_sizes(result, sizes) }
+  claim if succeeds {
+    every ring in result { 0 <= ring.start <= ring.end <= points.size }
+  }
 
   var rings = List<Ring>(), start = 0
   for number, size in sizes {

@@ -6,10 +6,12 @@
 // overlap, and the loops that result may not be the caller's rings.
 
 import ./cursor_list { CursorList }
-import ./geometry { Point, Turn, crosses, turn }
+import ./geometry { Point, Turn, crosses, double_area, is_along, is_between, is_on, turn }
 import ./outline { Bridge, Corner, Outline }
 import ./problem { Problem }
-import ./rings { Ring, boundary }
+import ./rings { Ring, boundary, polygon_in }
+
+part proofs/sweep
 
 data Vertex { point: Point, index: Int, ring: Int }
 
@@ -41,14 +43,18 @@ type Sweep {
   line: CursorList<ActiveEdge>,
   ending: List<ActiveEdge>,
   starting: List<Edge>,
+  polygon: ProofOnly<List<List<Point>>>,
 }
 
 pub fn trace(take points: List<Point>, rings: [Ring]) -> Tracing fails Problem {
+  proved require every ring in rings { 0 <= ring.start <= ring.end <= points.size }
   claim if succeeds { result.outline.points == old points }
   claim if succeeds { result.outline.has_no_cuts() }
+  claim if succeeds { result.outline.follows(polygon_in(old points, rings)) }
 
   vertices = in_sweep_order(points, rings)
   var sweep = Sweep {
+    polygon: proof_only(polygon_in(points, rings)),
     outline: Outline { points, corners: [] },
     sight_lines: [],
     line: CursorList.new(),
@@ -57,6 +63,9 @@ pub fn trace(take points: List<Point>, rings: [Ring]) -> Tracing fails Problem {
   }
 
   for stop in vertices.chunks_by(vertex => vertex.point) {
+    invariant sweep.outline.points == old points and sweep.polygon == polygon_in(old points, rings)
+    invariant sweep.outline.has_no_cuts() and sweep.is_on_track()
+
     sweep.take_ending_edges(stop[0].point)
     sweep.find_starting_edges(stop, rings)
     sweep.check_new_neighbors(stop[0].index)
@@ -68,6 +77,8 @@ pub fn trace(take points: List<Point>, rings: [Ring]) -> Tracing fails Problem {
 
 // The sorts are stable, so of the vertices at one point, the caller's first comes first.
 fn in_sweep_order(points: [Point], rings: [Ring]) -> List<Vertex> {
+  claim every vertex in result { vertex.is_in(points, rings) }
+
   var vertices = List<Vertex>()
   for number, ring in rings {
     for index in ring.start..ring.end {
@@ -82,6 +93,8 @@ fn in_sweep_order(points: [Point], rings: [Ring]) -> List<Vertex> {
 
 fn Edge.side_of(self, point: Point) -> Turn { turn(@left, @right, point) }
 
+fn Edge.reaches(self, point: Point) -> Bool { point == @right or is_between(@left, @right, point) }
+
 fn Edge.region_above(self) -> Region {
   if @fills_above { :filled } else { :emptied_by(@ring) }
 }
@@ -92,20 +105,37 @@ fn Edge.region_below(self) -> Region {
 
 // Takes the edges that reach a point off the line, and leaves the cursor where they were.
 fn Sweep.take_ending_edges(edit self, point: Point) {
+  proved require @is_on_track()
+  claim @is_on_track() and @are_ending_at(point)
+
   @ending.clear()
   @line.move_past(active => active.edge.side_of(point) == :left)
-  while @line.next() is some(active) and active.edge.side_of(point) == :straight {
+  while @line.next() is some(active) and active.edge.reaches(point) {
+    invariant @is_on_track() and @are_ending_at(point)
+
+    proof pieces_are_along(@polygon, active.edge.left, active.edge.right, point)
     @ending.push(active)
     @line.remove_next()
   }
 }
 
 fn Sweep.find_starting_edges(edit self, stop: [Vertex], rings: [Ring]) fails Problem {
+  proved require not stop.is_empty() and @are_ending_at(stop[0].point)
+  proved require every vertex in stop {
+    vertex.is_in(@outline.points, rings) and vertex.point == stop[0].point
+  }
+
+  proved require every ring in rings { 0 <= ring.start <= ring.end <= @outline.points.size }
+  proved require @polygon == polygon_in(@outline.points, rings)
+  claim if succeeds { @are_starting_at(stop[0].point) }
+
   point = stop[0].point
   @starting.clear()
 
   // An edge that's touched in the middle is cut in two there.
   for active in @ending {
+    invariant @are_starting_at(point)
+
     edge = active.edge
     if edge.right == point { continue }
     if @starting.first() is some(other) { fail crossing(edge, other) }
@@ -114,7 +144,11 @@ fn Sweep.find_starting_edges(edit self, stop: [Vertex], rings: [Ring]) fails Pro
 
   // A repeated vertex makes an edge of no length, which neither test lets in.
   for vertex in stop {
+    invariant @are_starting_at(point)
+
     ring = rings[vertex.ring]
+    proof edge_is_along(@outline.points, rings, vertex.ring, vertex.index)
+    proof edge_is_along(@outline.points, rings, vertex.ring, ring.before(vertex.index))
     after = @outline.points[ring.after(vertex.index)]
     if after > point {
       @starting.push(Edge {
@@ -175,9 +209,14 @@ fn crossing(a: Edge, b: Edge) -> Problem { :edges_cross(min(a.name, b.name), max
 
 // Makes a corner for each filled wedge around the stop, and puts the starting edges on the line.
 fn Sweep.add_corners(edit self, vertex: Int) {
+  proved require @is_stopped_at(vertex, @outline.corners.size)
+  claim @is_on_track() and @outline.has_no_cuts()
+
   first = @outline.corners.size
   count = (@starting.size + @ending.size) / 2
   for corner in first..first + count {
+    invariant @is_stopped_at(vertex, first) and @outline.corners.size == corner
+
     @outline.corners.push(Corner { vertex, previous: corner, next: corner })
   }
 
@@ -194,12 +233,18 @@ fn Sweep.add_corners(edit self, vertex: Int) {
   }
 
   for edge in @starting {
+    invariant @is_stopped_at(vertex, first) and place >= 0
+
     corner = first + place / 2 % count
     @line.insert(ActiveEdge { edge, left_corner: corner, latest_corner: corner })
     place += 1
   }
 
   for active in reverse @ending {
+    invariant @is_stopped_at(vertex, first)
+      and place >= 0
+      and @outline.corners.size == first + count
+
     left = active.left_corner
     right = first + place / 2 % count
     if active.edge.fills_above { @outline.link(left, right) } else { @outline.link(right, left) }

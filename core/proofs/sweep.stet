@@ -1,0 +1,92 @@
+// Why each edge of the outline lies along an edge of the polygon.
+
+part of sweep
+
+spec fn Vertex.is_in(self, points: [Point], rings: [Ring]) -> Bool {
+  points.get(@index) == @point
+    and rings.get(@ring) is some(ring)
+    and ring.start <= @index < ring.end
+}
+
+// Whether an edge lies along the polygon, and its left end is at its left corner.
+spec fn ActiveEdge.is_anchored(self, outline: Outline, polygon: [List<Point>]) -> Bool {
+  is_along(polygon, @edge.left, @edge.right)
+    and outline.corners.get(@left_corner) is some(corner)
+    and outline.points.get(corner.vertex) == @edge.left
+}
+
+spec fn Sweep.is_on_track(self) -> Bool {
+  @outline.follows(@polygon) and @line.all(active => active.is_anchored(@outline, @polygon))
+}
+
+spec fn Sweep.are_ending_at(self, point: Point) -> Bool {
+  every active in @ending {
+    active.is_anchored(@outline, @polygon)
+      and is_along(@polygon, active.edge.left, point)
+      and is_along(@polygon, point, active.edge.left)
+      and is_along(@polygon, point, active.edge.right)
+  }
+}
+
+spec fn Sweep.are_starting_at(self, point: Point) -> Bool {
+  every edge in @starting { edge.left == point and is_along(@polygon, point, edge.right) }
+}
+
+// What holds while the corners from `first` on are added at a vertex, and linked.
+spec fn Sweep.is_stopped_at(self, vertex: Int, first: Int) -> Bool {
+  point = @outline.points.get(vertex) else return false
+  @is_on_track()
+    and @are_ending_at(point)
+    and @are_starting_at(point)
+    and @outline.has_no_cuts()
+    and 0 <= first <= @outline.corners.size
+    and every corner in @outline.corners[first..] { corner.vertex == vertex }
+}
+
+proof fn edge_is_along(points: [Point], rings: [Ring], number: Int, vertex: Int) {
+  require 0 <= number < rings.size
+
+  spec ring = rings[number]
+
+  require 0 <= ring.start <= vertex < ring.end <= points.size
+
+  spec after = if vertex + 1 == ring.end { ring.start } else { vertex + 1 }
+  claim is_along(polygon_in(points, rings), points[vertex], points[after])
+  claim is_along(polygon_in(points, rings), points[after], points[vertex])
+
+  ring_points = polygon_in(points, rings)[number]
+  prove ring_points[vertex - ring.start] == points[vertex]
+  prove ring_points[(vertex - ring.start + 1) % ring_points.size] == points[after]
+}
+
+proof fn pieces_are_along(polygon: [List<Point>], left: Point, right: Point, point: Point) {
+  require is_along(polygon, left, right), is_on(left, right, point)
+  claim is_along(polygon, left, point)
+    and is_along(polygon, point, left)
+    and is_along(polygon, point, right)
+
+  prove every ring in polygon {
+    every index, from in ring {
+      if is_on(from, ring[(index + 1) % ring.size], left)
+          and is_on(from, ring[(index + 1) % ring.size], right) {
+        is_on(from, ring[(index + 1) % ring.size], point)
+      }
+    }
+  } by {
+    is_on_the_whole(from, ring[(index + 1) % ring.size], left, right, point)
+  }
+}
+
+// A point on a piece of a segment is on the segment.
+proof fn is_on_the_whole(a: Point, b: Point, left: Point, right: Point, point: Point) {
+  require is_on(a, b, left), is_on(a, b, right), is_on(left, right, point)
+  claim is_on(a, b, point)
+
+  // The area with a and b changes evenly from `left` to `right`, and is 0 at both.
+  (at_left, at_right) = (double_area(a, b, left), double_area(a, b, right))
+  off_piece = double_area(left, right, point)
+  prove (right.x - left.x) * double_area(a, b, point)
+    == (right.x - point.x) * at_left + (point.x - left.x) * at_right + (b.x - a.x) * off_piece
+  prove (right.y - left.y) * double_area(a, b, point)
+    == (right.y - point.y) * at_left + (point.y - left.y) * at_right + (b.y - a.y) * off_piece
+}
