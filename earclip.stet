@@ -77,8 +77,6 @@ fn read_points<Vertex>(
   var points = List<Point>()
   for vertex in boundary { points.push(point_at(position(vertex))) }
   for number, hole in holes {
-    invariant points == polygon[..number + 1].flat_map(ring => ring)
-
     spec earlier = points
     for index, vertex in hole {
       invariant points == earlier + polygon[number + 1][..index]

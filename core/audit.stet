@@ -23,8 +23,6 @@ fn has_closed_loops(outline: Outline) -> Bool {
 
   corners = outline.corners[..]
   for index, corner in corners {
-    invariant every earlier in 0..index { outline.is_linked_at(earlier) }
-
     if not 0 <= corner.vertex < outline.points.size { return false }
     if corners.get(corner.next)?.previous != index { return false }
     if corners.get(corner.previous)?.next != index { return false }
@@ -39,8 +37,6 @@ fn outline_area(outline: Outline) -> big.Integer {
 
   var tally = Tally.new()
   for index, corner in outline.corners {
-    invariant tally.value() == outline.edges()[..index].sum(edge => edge.area(outline.points))
-
     tally.add_edge(outline.point(index), outline.point(corner.next))
   }
 

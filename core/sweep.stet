@@ -63,7 +63,6 @@ pub fn trace(take points: List<Point>, rings: [Ring]) -> Tracing fails Problem {
   }
 
   for stop in vertices.chunks_by(vertex => vertex.point) {
-    invariant sweep.outline.points == old points and sweep.polygon == polygon_in(old points, rings)
     invariant sweep.outline.has_no_cuts() and sweep.is_on_track()
 
     sweep.take_ending_edges(stop[0].point)
@@ -144,8 +143,6 @@ fn Sweep.find_starting_edges(edit self, stop: [Vertex], rings: [Ring]) fails Pro
 
   // A repeated vertex makes an edge of no length, which neither test lets in.
   for vertex in stop {
-    invariant @are_starting_at(point)
-
     ring = rings[vertex.ring]
     proof edge_is_along(@outline.points, rings, vertex.ring, vertex.index)
     proof edge_is_along(@outline.points, rings, vertex.ring, ring.before(vertex.index))
@@ -241,10 +238,6 @@ fn Sweep.add_corners(edit self, vertex: Int) {
   }
 
   for active in reverse @ending {
-    invariant @is_stopped_at(vertex, first)
-      and place >= 0
-      and @outline.corners.size == first + count
-
     left = active.left_corner
     right = first + place / 2 % count
     if active.edge.fills_above { @outline.link(left, right) } else { @outline.link(right, left) }

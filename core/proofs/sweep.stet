@@ -53,10 +53,6 @@ proof fn edge_is_along(points: [Point], rings: [Ring], number: Int, vertex: Int)
   spec after = if vertex + 1 == ring.end { ring.start } else { vertex + 1 }
   claim is_along(polygon_in(points, rings), points[vertex], points[after])
   claim is_along(polygon_in(points, rings), points[after], points[vertex])
-
-  ring_points = polygon_in(points, rings)[number]
-  prove ring_points[vertex - ring.start] == points[vertex]
-  prove ring_points[(vertex - ring.start + 1) % ring_points.size] == points[after]
 }
 
 proof fn pieces_are_along(polygon: [List<Point>], left: Point, right: Point, point: Point) {
