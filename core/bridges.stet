@@ -3,7 +3,7 @@
 // Every bridge goes left from the leftmost corner of a hole, and holes are taken from left to
 // right. So a bridge always lands on a loop that's already joined to the boundary.
 
-import ./edges { adds_only_cuts, are_paired }
+import ./edges { adds_only_cuts, are_paired, cut_has_no_area, new_cut_keeps_pairs }
 import ./geometry { Point }
 import ./outline { Bridge, Outline }
 import ./survey { Survey }
@@ -59,7 +59,6 @@ pub fn build(edit outline: Outline, bridges: [Bridge]) {
   for cut, bridge in bridges {
     invariant outline.points == old outline.points and outline.is_linked()
     invariant outline.area() == (old outline).area()
-
     invariant are_paired(outline.edges(), cut)
     invariant adds_only_cuts(outline.edges(), (old outline).edges())
 
@@ -70,6 +69,10 @@ pub fn build(edit outline: Outline, bridges: [Bridge]) {
       piece_facing(outline, pieces.get_or_insert(bridge.to, []), hole)
     }
 
+    spec from = outline.corners[bridge.from].vertex
+    spec to = outline.corners[landing].vertex
+    proof new_cut_keeps_pairs(outline.edges(), from, to, cut)  // This keeps the search short.
+    proof cut_has_no_area(outline.edges(), from, to, cut, outline.points)  // So does this.
     (hole_piece, landing_piece) = outline.splice(bridge.from, landing, cut)
     pieces.get_or_insert(bridge.from, []).push(hole_piece)
     pieces.get_or_insert(bridge.to, []).push(landing_piece)

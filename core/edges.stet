@@ -34,6 +34,16 @@ pub spec fn are_paired(edges: [Edge], cut_count: Int) -> Bool {
     }
 }
 
+pub proof fn new_cut_keeps_pairs(edges: [Edge], from: Int, to: Int, cut: Int) {
+  require cut >= 0, are_paired(edges, cut)
+  claim are_paired(edges + both_ways(from, to, cut), cut + 1)
+}
+
+pub proof fn cut_has_no_area(edges: [Edge], from: Int, to: Int, cut: Int, points: [Point]) {
+  claim (edges + both_ways(from, to, cut)).sum(edge => edge.area(points))
+    == edges.sum(edge => edge.area(points))
+}
+
 pub spec fn count_on(edges: [Edge], cut: Int) -> Int { edges.count(edge => edge.cut == cut) }
 
 pub spec fn sides_of(vertices: [Int; 3], cuts: [Int?; 3]) -> List<Edge> {
