@@ -9,10 +9,8 @@ import ./rings { Ring, polygon_in }
 
 // Whether an outline is made of closed loops that enclose just as much as the rings do.
 pub fn passes(outline: Outline, rings: [Ring]) -> Bool {
-  claim if result { outline.is_linked() }
-  claim if result {
-    outline.area() == area.of_polygon(polygon_in(outline.points, rings))
-  }
+  spec polygon = polygon_in(outline.points, rings)
+  claim result == (outline.is_linked() and outline.area() == area.of_polygon(polygon))
 
   has_closed_loops(outline)
     and outline_area(outline).compare(polygon_area(outline.points, rings)) == 0
