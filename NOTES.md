@@ -16,6 +16,8 @@
 5. A bridge never crosses an edge or an earlier bridge.
 6. The table names two triangles as neighbors exactly when they share an edge.
 7. A polygon that makes sense is never refused, and one that doesn't is never silently filled.
+8. Whatever a refusal names is really at fault.
+9. Of the ears that are left, the best-shaped is snipped first.
 
 ## Other rules that a user would notice
 - A polygon with several faults is refused for one of them. A flat ring is reported before any other.

@@ -40,7 +40,8 @@ demo/main.stet prints a triangulated fish as SVG:
 - Where several vertices are at one point, as when a ring ends by repeating its start, the first
   stands for them all.
 
-Anything else fails with an `earclip.Problem`, where an edge is named by the vertex it starts from:
+Anything else fails with an `earclip.Problem`, where an edge is named by the vertex it starts from,
+and the lower of two comes first:
 
 | Problem | Meaning |
 |-|-|
@@ -56,18 +57,38 @@ slivers each run close beside many reflex vertices. To time it, run
 `stet build bench/main.stet -o tmp/bench && tmp/bench 100000`.
 
 ## What's proved, and what's tested
-**Proved,** for every call that returns a mesh:
-- Every index is that of a point that was given, and every triangle winds counterclockwise and isn't
-  flat. Reading your vertices into that list of points is only tested.
-- The test of which way three points turn is exact for all coordinates.
+**Proved** of `triangulate`, in terms of your own vertices, for every call that returns a mesh:
+- Every index is that of one of your vertices, and every triangle winds counterclockwise and isn't
+  flat.
+- The triangles' areas add up exactly to the boundary's, less the holes'. Part of this rests on the
+  checks below.
+- If the table gives a side a neighbor, that triangle has the same side running the other way, and
+  names the first triangle as its own neighbor there.
+- If the table gives a side no neighbor, the side lies along an edge of the boundary or of a hole.
+  This rests on the checks too.
 
-**Only tested,** against slow, plain geometry on hand-made and random polygons, and on every ring of
-five vertices in a 3 by 3 grid:
-- The areas add up exactly, no triangle overlaps another or a hole, and every point is used.
+The test of which way three points turn is also proved to be exact for all coordinates.
+
+**Checked on every call.** If a bug made either of these false, the call would panic, and not return
+a wrong mesh:
+- The outline that the first step traces from your rings is made of closed loops, and has exactly the
+  polygon's area. The check itself is proved to be exact, and it's proved that bridging and snipping
+  then neither lose nor add any area.
+- Snipping uses up the whole outline.
+
+**Where the proofs stop.** They don't say that a call returns a mesh, and so don't rule out a wrong
+refusal or a panic. Equal areas don't by themselves rule out an overlap. `triangulate` is generic,
+and is proved here for Int vertices, and for the vertex types of the demo and the benchmark. The
+claims suppose that `position` only reads its vertex.
+
+**Only tested,** against slow, plain geometry on hand-made and random polygons with holes:
+- No triangle overlaps another or a hole, and every point is used.
+- Triangles that share an edge are always neighbors, and a side on a ring never has one.
+- Of several vertices at one point, only the first is used, even if they're in different rings.
 - No bridge crosses an edge or an earlier bridge.
-- The table of neighbors is right.
-- The best-shaped ear is taken first. This is tested on polygons without holes.
-- A polygon is refused exactly when it's invalid.
+- The best-shaped ear is taken first, with or without holes.
+- A polygon is refused exactly when it's invalid, and the ring, edges or vertex that a refusal names
+  are really at fault.
 
-**Checked on every call:** clipping uses up the whole outline. If a bug left some over, the call
-would panic, and not return part of a mesh.
+All but the bridges and the order of ears are also tested on every ring of five vertices in a 3 by 3
+grid.

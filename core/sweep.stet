@@ -43,7 +43,7 @@ type Sweep {
   line: CursorList<ActiveEdge>,
   ending: List<ActiveEdge>,
   starting: List<Edge>,
-  polygon: ProofOnly<List<List<Point>>>,
+  polygon: ProofOnly<List<List<Point>>>,  // The points of each ring.
 }
 
 pub fn trace(take points: List<Point>, rings: [Ring]) -> Tracing fails Problem {
