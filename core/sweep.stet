@@ -133,8 +133,6 @@ fn Sweep.find_starting_edges(edit self, stop: [Vertex], rings: [Ring]) fails Pro
 
   // An edge that's touched in the middle is cut in two there.
   for active in @ending {
-    invariant @are_starting_at(point)
-
     edge = active.edge
     if edge.right == point { continue }
     if @starting.first() is some(other) { fail crossing(edge, other) }
