@@ -24,6 +24,25 @@ test "vertices can be of any type" {
   expect mesh.triangles[0].map(vertex => pins[vertex].name).sorted() == ["barn", "gate", "well"]
 }
 
+unique type Station { east: F64, north: F64, label: Str, readings: Map<Text, F64> = Map() }
+
+// The claims call `position` and map over the vertices, which mustn't limit what callers can pass.
+test "vertices needn't be plain or copyable, and reading a position may change something" {
+  stations = [
+    Station { east: 0.0, north: 0.0, label: "gate" },
+    Station { east: 9.0, north: 0.0, label: "well" },
+    Station { east: 0.0, north: 9.0, label: "barn" },
+  ]
+
+  var labels = List<Text>()
+  mesh = earclip.triangulate(stations, [], station => {
+    labels.push(station.label)
+    (station.east.to_int_clamped(0, 9), station.north.to_int_clamped(0, 9))
+  })
+
+  expect mesh.triangles.size == 1 and labels == ["gate", "well", "barn"]
+}
+
 test "concave shapes and straight runs are filled, using every vertex" {
   ring = each(comb, notch_on_diagonal, runs_on_every_side, thin_fan)
   mesh = mesh_of(ring)
