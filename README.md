@@ -79,7 +79,8 @@ a wrong mesh:
 **Where the proofs stop.** They don't say that a call returns a mesh, and so don't rule out a wrong
 refusal or a panic. Equal areas don't by themselves rule out an overlap. `triangulate` is generic,
 and is proved here for Int vertices, and for the vertex types of the demo and the benchmark. The
-claims suppose that `position` only reads its vertex.
+claims suppose that `position` only reads its vertex. Your own `stet release` proves the package's
+inner preconditions again, which can take half a minute the first time.
 
 **Only tested,** against slow, plain geometry on hand-made and random polygons with holes:
 - No triangle overlaps another or a hole, and every point is used.
