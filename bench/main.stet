@@ -19,6 +19,7 @@ type Shape =
   | scatter
   | slanted_comb
   | flower
+  | chart
 
 // The shapes need a few vertices each, and the largest size takes about 4 GB.
 type VertexCount = Int where 100 <= it <= 10_000_000
@@ -92,6 +93,12 @@ fn flower(size: Int) -> List<Ring> {
   [circle(8, 2e12)] + petals
 }
 
+// The area under a noisy series, whose values are far larger than the steps between them.
+fn chart(size: Int) -> Ring {
+  var rng = random.new(3)
+  List.filled_by(size - 2, i => (i, 1 + rng.below(1_000_000_000))) + [(size - 3, 0), (0, 0)]
+}
+
 fn Shape.rings(self, size: Int) -> List<Ring> {
   match self {
     :disc => [circle(size, 1e15)]
@@ -104,6 +111,7 @@ fn Shape.rings(self, size: Int) -> List<Ring> {
     :scatter => sieve(size, 90)
     :slanted_comb => slanted_comb(size)
     :flower => flower(size)
+    :chart => [chart(size)]
   }
 }
 
