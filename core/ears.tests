@@ -3,23 +3,26 @@ import ./bridges
 import ./rings
 import ./sweep
 import ../tests/plain { Ring }
-import ../tests/polygons { GridSize, grow }
+import ../tests/polygons { GridSize, Slivers, grow }
 import ../tests/replay { snips_best_ears }
 
-// The loops that clipping starts from, which run over and back along each bridge.
-fn bridged_loops(polygon: [Ring]) -> List<Ring> {
+// The outline that clipping starts from, which runs over and back along each bridge.
+fn bridged_outline(polygon: [Ring]) -> Outline {
   points = polygon.flat_map(ring => ring.map(((x, y)) => Point { x, y }))
   var tracing = sweep.trace(points, rings.divide(points, polygon.map(ring => ring.size)))
   bridges.build(edit tracing.outline, bridges.choose(tracing.outline, tracing.sight_lines))
+  tracing.outline
+}
 
+fn loops_of(outline: Outline) -> List<Ring> {
   var loops = List<Ring>(), seen = Set<Int>()
-  for first in 0..tracing.outline.corners.size {
+  for first in 0..outline.corners.size {
     var ring = Ring(), corner = first
     while not seen.has(corner) {
       seen.add(corner)
-      point = tracing.outline.point(corner)
+      point = outline.point(corner)
       ring.push((point.x, point.y))
-      corner = tracing.outline.corners[corner].next
+      corner = outline.corners[corner].next
     }
 
     if not ring.is_empty() { loops.push(ring) }
@@ -30,7 +33,7 @@ fn bridged_loops(polygon: [Ring]) -> List<Ring> {
 
 fn takes_best_ears(polygon: [Ring]) -> Bool {
   mesh = earclip.triangulate(polygon[0], polygon[1..], spot => spot)
-  snips_best_ears(mesh, polygon.flat_map(ring => ring), bridged_loops(polygon))
+  snips_best_ears(mesh, polygon.flat_map(ring => ring), loops_of(bridged_outline(polygon)))
 }
 
 test "the best ear is taken first around holes, whether they're bridged or touch the boundary" {
@@ -45,4 +48,36 @@ test "the best ear is taken first around holes, whether they're bridged or touch
 test "the best ear is taken first in random polygons with holes" (seed: u32, grid: GridSize) {
   set_time_limit(120s)
   expect takes_best_ears(grow(seed, grid, 80, _ => {}))
+}
+
+// How many obstacles are looked at to find that a triangle is an ear, on average.
+fn tries_per_triangle(polygon: [Ring]) -> Int {
+  clipper = Clipper.new(bridged_outline(polygon), 0)
+  points = clipper.outline.points
+  mesh = earclip.triangulate(polygon[0], polygon[1..], spot => spot)
+  var tries = 0
+  for [a, b, c] in mesh.triangles {
+    _ = clipper.obstacle_tree.any_in(Area.triangle(points[a], points[b], points[c]), _ => {
+      tries += 1
+      false
+    })
+  }
+
+  tries / mesh.triangles.size
+}
+
+type Exponent = Int where 0 <= it <= 9
+
+test "an ear is checked against few obstacles, whatever the units of x and y" (
+  slivers: Slivers,
+  seed: u32,
+  x_zeros: Exponent,
+  y_zeros: Exponent,
+) {
+  set_time_limit(120s)
+  polygon = slivers.rings(seed, 2_000).map(ring => {
+    ring.map(((x, y)) => (x * 10.pow(x_zeros), y * 10.pow(y_zeros)))
+  })
+
+  expect tries_per_triangle(polygon) < 40
 }

@@ -1,5 +1,6 @@
 // Makes awkward polygons. On a small grid, points often line up, coincide or land on an edge.
 
+import math { tau }
 import random
 import ./plain { Ring, Spot, is_valid }
 
@@ -46,4 +47,41 @@ fn changed(take rings: List<Ring>, edit rng: random.Rng, grid: Int) -> List<Ring
 
 fn near(spot: Spot, edit rng: random.Rng, reach: Int) -> Spot {
   (spot.0 - reach + rng.below(2 * reach + 1), spot.1 - reach + rng.below(2 * reach + 1))
+}
+
+// Polygons that are full of long, thin parts of random lengths.
+pub type Slivers = upright_teeth | teeth_on_two_sides | level_slots | star
+
+// A valid polygon that has about `size` vertices, and is about as wide as it's tall.
+pub fn Slivers.rings(self, seed: u32, size: Int) -> List<Ring> {
+  var rng = random.new(seed)
+  match self {
+    :upright_teeth => [teeth(edit rng, size, 1) + [(size, 0), (0, 0)]]
+    :teeth_on_two_sides => {
+      top = teeth(edit rng, size / 2, size / 2)
+      [top + top.reversed().map(((x, y)) => (y, x)) + [(0, 0)]]
+    }
+    :level_slots => {
+      boundary: Ring = [(-1, -1), (size, -1), (size, size), (-1, size)]
+      slots: List<Ring> = List.filled_by(size / 4, i => {
+        left = rng.below(size / 2)
+        right = left + 1 + rng.below(size / 2)
+        [(left, 4 * i), (right, 4 * i), (right, 4 * i + 2), (left, 4 * i + 2)]
+      })
+
+      [boundary] + slots
+    }
+    :star => [List.filled_by(size, i => polar(tau * F64(i) / F64(size), 1e6 * (0.1 + rng.float())))]
+  }
+}
+
+fn teeth(edit rng: random.Rng, count: Int, floor: Int) -> List<Spot> {
+  List.filled_by(count, x => (x, floor + rng.below(count)))
+}
+
+fn polar(angle: F64, radius: F64) -> Spot {
+  (
+    (radius * angle.cos()).to_int() else panic("in range"),
+    (radius * angle.sin()).to_int() else panic("in range"),
+  )
 }
