@@ -1,11 +1,18 @@
 // Upright boxes around points, for ruling out many of them at once.
 
-import ./geometry { Point, double_area, turn }
+import ./geometry { Point, double_area, span, turn }
 
 // A box includes its outline.
 pub data Bounds { low: Point, high: Point }
 
+// A width and a height, which are rounded.
+pub data Extent { width: F64, height: F64 }
+
 pub fn Bounds.of(point: Point) -> Bounds { Bounds { low: point, high: point } }
+
+pub fn Bounds.of_triangle(a: Point, b: Point, c: Point) -> Bounds {
+  Bounds.of(a).including(b).including(c)
+}
 
 pub fn Bounds.including(self, point: Point) -> Bounds { @union(Bounds.of(point)) }
 
@@ -30,7 +37,9 @@ pub fn Bounds.encloses(self, other: Bounds) -> Bool {
     and other.high.y <= @high.y
 }
 
-pub fn Bounds.is_wide(self) -> Bool { i128(@high.x) - @low.x >= i128(@high.y) - @low.y }
+pub fn Bounds.extent(self) -> Extent {
+  Extent { width: span(@low.x, @high.x), height: span(@low.y, @high.y) }
+}
 
 pub fn Bounds.nearest_to(self, point: Point) -> Point {
   Point { x: point.x.clamp(@low.x, @high.x), y: point.y.clamp(@low.y, @high.y) }

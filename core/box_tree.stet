@@ -1,7 +1,7 @@
 // A balanced tree of boxes over a list that its user keeps, for finding the items in some area.
 
 import sorted
-import ./bounds { Bounds }
+import ./bounds { Bounds, Extent }
 import ./geometry { Point, double_area, squared_distance }
 
 const leaf_size = 8
@@ -25,25 +25,32 @@ fn Node.halves(self) -> (Node, Node) {
 }
 
 // Reorders items so that those under each node will be close together. A tree gives the same
-// answers without this, but slowly.
-pub fn arrange<T>(edit items: [T], point_of: fn(T) -> Point) {
+// answers without this, but slowly. `search_near` estimates the areas that will be searched near an
+// item. Boxes get the same proportions, since a tall, thin area would cross many wide boxes.
+pub fn arrange<T>(edit items: [T], point_of: fn(T) -> Point, search_near: fn(T) -> Extent) {
   decreases items.size
 
   node = root(items.size)
   if node.is_leaf() { return }
 
-  var bounds = Bounds.of(point_of(items[0]))
-  for item in items { bounds = bounds.including(point_of(item)) }
+  var bounds = Bounds.of(point_of(items[0])), searches = Extent { width: 0.0, height: 0.0 }
+  for item in items {
+    bounds = bounds.including(point_of(item))
+    search = search_near(item)
+    searches.width += search.width
+    searches.height += search.height
+  }
 
+  box = bounds.extent()
   (first, _) = node.halves()
-  if bounds.is_wide() {
+  if box.width * searches.height >= box.height * searches.width {
     sorted.select_nth(edit items, first.end, (a, b) => point_of(a).x < point_of(b).x)
   } else {
     sorted.select_nth(edit items, first.end, (a, b) => point_of(a).y < point_of(b).y)
   }
 
-  arrange(edit items[..first.end], point_of)
-  arrange(edit items[first.end..], point_of)
+  arrange(edit items[..first.end], point_of, search_near)
+  arrange(edit items[first.end..], point_of, search_near)
 }
 
 pub fn BoxTree.new<T>(items: [T], bounds_of: fn(T) -> Bounds) -> BoxTree {
@@ -83,7 +90,7 @@ pub fn BoxTree.stretch(edit self, index: Int, point: Point) {
 pub type Area { a: Point, b: Point, c: Point, bounds: Bounds }
 
 pub fn Area.triangle(a: Point, b: Point, c: Point) -> Area {
-  Area { a, b, c, bounds: Bounds.of(a).including(b).including(c) }
+  Area { a, b, c, bounds: Bounds.of_triangle(a, b, c) }
 }
 
 pub fn Area.segment(a: Point, b: Point) -> Area { Area.triangle(a, b, b) }

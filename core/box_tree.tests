@@ -1,11 +1,13 @@
 import random
 import ./geometry { triangle_holds, turn }
 
+const square = Extent { width: 1.0, height: 1.0 }
+
 fn random_point(edit rng: random.Rng) -> Point { Point { x: rng.below(30), y: rng.below(30) } }
 
 fn arranged_points(edit rng: random.Rng, count: Size) -> List<Point> {
   var points = List.filled_by(count, _ => random_point(edit rng))
-  arrange(edit points, point => point)
+  arrange(edit points, point => point, _ => square)
   points
 }
 
@@ -35,7 +37,7 @@ test "a search tries every point in its triangle" (seed: u32, count: u8) {
 
 test "a search along a diagonal passes over most of a grid" {
   var points = List.filled_by(10_000, i => Point { x: i % 100, y: i / 100 })
-  arrange(edit points, point => point)
+  arrange(edit points, point => point, _ => square)
   tree = BoxTree.new(points, point => Bounds.of(point))
   sliver = Area.triangle(Point { x: 0, y: 0 }, Point { x: 1, y: 0 }, Point { x: 99, y: 99 })
   expect tried_in(tree, sliver).size < 600

@@ -3,7 +3,7 @@
 // An ear is a convex corner whose triangle holds no other point, even on its outline. Counting the
 // outline is what copes with straight runs: no cut passes over a vertex, so no flat loop is left.
 
-import ./bounds { Bounds }
+import ./bounds { Bounds, Extent }
 import ./box_tree { Area, BoxTree }
 import ./edges { Edge, adds_only_cuts, are_matched, are_paired }
 import ./geometry { Point, is_between, shape_score, triangle_holds }
@@ -94,13 +94,16 @@ fn Clipper.new(take outline: Outline, bridge_count: Size) -> Clipper {
 // corner, unless they're a straight run along the cut, which is_ear looks for itself. Snipping only
 // narrows corners, so the points that aren't reflex at the start never have to be searched.
 fn find_obstacles(outline: Outline) -> List<Point> {
-  var obstacles = List<Point>()
+  var obstacles = List<(Point, Extent)>()
   for corner in 0..outline.corners.size {
-    if outline.turn_at(corner) == :right { obstacles.push(outline.point(corner)) }
+    if outline.turn_at(corner) != :right { continue }
+    (a, b, c) = outline.triangle_at(corner)
+    obstacles.push((b, Bounds.of_triangle(a, b, c).extent()))
   }
 
-  box_tree.arrange(edit obstacles, point => point)
-  obstacles
+  // Ears can't cross a corner's edges, so those near it tend to run the same way as they do.
+  box_tree.arrange(edit obstacles, ((point, _)) => point, ((_, edges)) => edges)
+  obstacles.map(((point, _)) => point)
 }
 
 fn Clipper.queue(edit self, corner: Int) {

@@ -103,6 +103,6 @@ pub fn squared_distance(a: Point, b: Point) -> F64 {
 }
 
 // Subtracts before it rounds, so that a small shape far from the origin keeps its proportions.
-fn span(from: Int, to: Int) -> F64 {
+pub fn span(from: Int, to: Int) -> F64 {
   if to.checked_sub(from) is some(exact) { F64(exact) } else { F64(to) - F64(from) }
 }

@@ -1,7 +1,7 @@
 // Finds short bridges. A sight line is always safe, but may be long and graze its hole, which
 // forces slivers on both sides of it.
 
-import ./bounds { Bounds }
+import ./bounds { Bounds, Extent }
 import ./box_tree { Area, BoxTree }
 import ./geometry { Point, crosses, is_between }
 import ./outline { Bridge, Outline }
@@ -22,7 +22,8 @@ pub fn Survey.new(outline: Outline) -> Survey {
     }
   })
 
-  box_tree.arrange(edit sites, site => site.point)
+  // The search for the nearest site spreads evenly in all directions.
+  box_tree.arrange(edit sites, site => site.point, _ => Extent { width: 1.0, height: 1.0 })
   var site_of = List.filled(sites.size, 0)
   for index, site in sites { site_of[site.corner] = index }
 
