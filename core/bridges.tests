@@ -1,8 +1,9 @@
+import random
 import ./ears
 import ./rings
 import ./sweep
 import ../tests/plain { Ring, Segment, crosses, edges_of, flaw_in, is_within }
-import ../tests/polygons { GridSize, grow }
+import ../tests/polygons { GridSize, grow, specks }
 
 fn tracing_of(polygon: [Ring]) -> sweep.Tracing {
   points = polygon.flat_map(ring => ring.map(((x, y)) => Point { x, y }))
@@ -58,6 +59,21 @@ test "sight lines and short bridges can be mixed, when effort runs out" (
     var outline = copy tracing.outline
     build(edit outline, bridges)
     expect flaw_in(ears.clip(outline, bridges.size), polygon) is none
+  }
+}
+
+// Bridges to the nearest vertex seldom get in each other's way, unless distances round to a tie.
+// These coordinates are too large for the plain geometry.
+test "bridges don't cross when holes are too far off to tell which vertex is nearest" (seed: u32) {
+  set_time_limit(120s)
+  var rng = random.new(seed)
+  for _ in 0..100 {
+    tracing = tracing_of(specks(edit rng))
+    ends = choose(tracing.outline, tracing.sight_lines).map(bridge => {
+      (tracing.outline.point(bridge.from), tracing.outline.point(bridge.to))
+    })
+
+    expect not ends.any(((a, b)) => ends.any(((c, d)) => geometry.crosses(a, b, c, d)))
   }
 }
 

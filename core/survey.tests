@@ -1,3 +1,6 @@
+import ./rings
+import ./sweep
+
 fn at(x: Int, y: Int) -> Point { Point { x, y } }
 
 // The nearer of two vertices in a line is normally taken first, but far away their distances can
@@ -6,4 +9,18 @@ test "a vertex blocks a bridge that would pass over it, but not one that ends th
   site = Site { corner: 0, point: at(4, 2), edge_end: at(4, 9) }
   expect site.blocks(at(8, 4), at(0, 0))
   expect not site.blocks(at(8, 4), at(4, 2))
+}
+
+test "bridges that land on one corner all stay in the way of later ones" {
+  boundary = [at(0, 0), at(90, -90), at(90, 90)]
+  holes = [at(20, -9), at(21, -9), at(21, -8), at(30, 9), at(31, 9), at(31, 8)]
+  points = boundary[..] + holes
+  traced = sweep.trace(points, rings.divide(points, [3, 3, 3])).outline
+  var survey = Survey.new(traced), effort = 1_000
+  (from, to) = (at(10, 0), at(10, each(-8, 8)))
+  expect survey.is_clear(from, to, edit effort)
+
+  // Corners are in the order of their points, so the holes' first ones are 1 and 4.
+  for hole in [1, 4] { survey.record(traced, Bridge { from: hole, to: 0 }) }
+  expect not survey.is_clear(from, to, edit effort)
 }

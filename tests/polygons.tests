@@ -28,6 +28,16 @@ pub fn scribble(edit rng: random.Rng) -> List<Ring> {
   })
 }
 
+// A vast square with tiny holes, of which a few are side by side and the rest are far apart.
+pub fn specks(edit rng: random.Rng) -> List<Ring> {
+  (far, edge) = (1 << 55, 1 << 62)
+  cluster = List.filled_by(2, _ => (3 * rng.below(3), 3 * rng.below(3)))
+  strays = List.filled_by(3, _ => (far * rng.below(5), far * (rng.below(15) - 7)))
+  boundary: Ring = [(-edge, -edge), (edge, -edge), (edge, edge), (-edge, edge)]
+  holes: List<Ring> = Set.of(cluster + strays).map(((x, y)) => [(x, y), (x + 1, y), (x, y + 1)])
+  [boundary] + holes
+}
+
 fn changed(take rings: List<Ring>, edit rng: random.Rng, grid: Int) -> List<Ring> {
   number = rng.below(rings.size)
   index = rng.below(rings[number].size)
