@@ -21,6 +21,8 @@
 
 ## Other rules that a user would notice
 - A polygon with several faults is refused for one of them. A flat ring is reported before any other.
+- A ring may pass through itself at a vertex, as a pinwheel does, if all its lobes wind the same way.
+  Two edges that cross where neither of them ends are always refused.
 - The same input always gives the same mesh, and its triangles are in the order they were snipped.
 - Rings that touch can part the polygon into pieces. Triangles that meet only at a point aren't
   neighbors.

@@ -48,7 +48,7 @@ and the lower of two comes first:
 | `flat_boundary`, `flat_hole(hole)` | The ring is empty, or all on one line |
 | `edges_cross(a, b)` | Two edges cross |
 | `edges_overlap(a, b)` | Two edges share more than a point, as in a spike with no width |
-| `misplaced_ring(vertex)` | A hole is outside the boundary or in another hole, or a ring passes through itself |
+| `misplaced_ring(vertex)` | A hole is outside the boundary or in another hole, or a ring goes around some area backward or twice |
 
 ## Speed
 A million vertices take up to 7 seconds and up to 400 MB on most of the shapes in bench/main.stet, and

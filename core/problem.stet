@@ -10,8 +10,8 @@ pub type Problem =
   | edges_cross(Int, Int)
   // Two edges share more than a point, as the sides of a spike with no width do.
   | edges_overlap(Int, Int)
-  // At this vertex, a hole is outside the boundary or in another hole, or a ring passes through
-  // itself.
+  // At this vertex, a hole is outside the boundary or in another hole, or a ring goes around some
+  // area backward or twice.
   | misplaced_ring(Int)
 
 pub Problem is Shown {

@@ -28,6 +28,15 @@ test "a crossing is found even if a hole keeps its edges apart until they meet" 
   expect earclip.triangulate(bow_tie, [hole], spot => spot) fails :edges_cross(0, 2)
 }
 
+test "edges that cross are refused even if a vertex at the crossing sorts out their sides" {
+  pinwheel: Ring = [(-4, 0), (4, 0), (2, 4), (-2, -4), (2, -4), (0, 0), (-2, 4)]
+  expect mesh_of(pinwheel) fails :edges_cross(0, 2)
+
+  // Here the vertex's own edges lie between the two that cross, all the way from the left.
+  turned = pinwheel.map(((x, y)) => (x - y, 2 * x + y))
+  expect mesh_of(turned) fails :edges_cross(0, 2)
+}
+
 test "a spike with no width is refused" {
   expect mesh_of([(0, 0), (4, 0), (9, 0), (4, 0), (0, 4)]) fails :edges_overlap(1, 2)
 }

@@ -68,6 +68,11 @@ test "a boundary may touch itself" {
   expect flaw_in(mesh_of(ring), [ring]) is none
 }
 
+test "a boundary may pass through itself at a vertex, if all its lobes wind the same way" {
+  pinwheel: Ring = [(-4, 0), (0, 0), (4, 0), (2, 4), (0, 0), (-2, -4), (2, -4), (0, 0), (-2, 4)]
+  expect flaw_in(mesh_of(pinwheel), [pinwheel]) is none
+}
+
 test "a saw with hundreds of uneven teeth is filled" {
   teeth = List.filled_by(400, i => (400 - i, 1 + (i * i) % 37))
   ring = teeth + [(0, 0), (401, 0)]
