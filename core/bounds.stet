@@ -8,6 +8,10 @@ pub data Bounds { low: Point, high: Point }
 // A width and a height, which are rounded.
 pub data Extent { width: F64, height: F64 }
 
+pub spec fn Bounds.has(self, point: Point) -> Bool {
+  @low.x <= point.x <= @high.x and @low.y <= point.y <= @high.y
+}
+
 pub fn Bounds.of(point: Point) -> Bounds { Bounds { low: point, high: point } }
 
 pub fn Bounds.of_triangle(a: Point, b: Point, c: Point) -> Bounds {
@@ -49,7 +53,7 @@ pub fn Bounds.nearest_to(self, point: Point) -> Point {
 pub fn Bounds.is_right_of(self, a: Point, b: Point) -> Bool {
   claim if result {
     every point: Point {
-      if @encloses(Bounds.of(point)) { double_area(a, b, point) < 0 }
+      if @has(point) { double_area(a, b, point) < 0 }
     }
   }
 

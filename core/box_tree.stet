@@ -99,8 +99,8 @@ pub fn Area.segment(a: Point, b: Point) -> Area { Area.triangle(a, b, b) }
 fn Area.meets(self, box: Bounds) -> Bool {
   // A box is never passed over if it has a point of the area.
   claim every point: Point {
-    if box.encloses(Bounds.of(point))
-        and @bounds.encloses(Bounds.of(point))
+    if box.has(point)
+        and @bounds.has(point)
         and double_area(@a, @b, point) >= 0
         and double_area(@b, @c, point) >= 0
         and double_area(@c, @a, point) >= 0 {
