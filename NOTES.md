@@ -7,6 +7,9 @@
 - **What becomes of a vertex in the middle of a straight run?** It stays a corner of some triangle,
   since dropping it would open a crack against a neighboring shape that uses it.
 - **What is "well-shaped"?** We take it to mean that the triangle's smallest angle is large.
+- **Is a quadratic worst case acceptable?** The spec gives no sizes. Tightly packed, slanted slivers
+  are slow (see Speed in README.md), which matters if strangers supply the polygons. A search tree
+  whose boxes can slant should help, but is a good deal more code.
 
 ## Rules that must always hold
 1. The triangles fill my polygon exactly: their areas add up to its area, and none overlaps another.
@@ -17,7 +20,7 @@
 6. The table names two triangles as neighbors exactly when they share an edge.
 7. A polygon that makes sense is never refused, and one that doesn't is never silently filled.
 8. Whatever a refusal names is really at fault.
-9. Of the ears that are left, the best-shaped is snipped first.
+9. Of the ears that are left, the best-shaped is snipped first, to within rounding.
 
 ## Other rules that a user would notice
 - A polygon with several faults is refused for one of them. A flat ring is reported before any other.

@@ -51,10 +51,13 @@ and the lower of two comes first:
 | `misplaced_ring(vertex)` | A hole is outside the boundary or in another hole, or a ring goes around some area backward or twice |
 
 ## Speed
-A million vertices take up to 7 seconds and up to 400 MB on most of the shapes in bench/main.stet, and
-about 16 seconds on a star of thin, random spikes. The worst case is quadratic, when many long
-slivers each run close beside many reflex vertices. To time it, run
+A million vertices take up to 8 seconds and up to 400 MB on most of the shapes in bench/main.stet, and
+about 20 seconds on a star of thin, random spikes. To time it, run
 `stet build bench/main.stet -o tmp/bench && tmp/bench 100000`.
+
+The worst case is quadratic, when many slanted slivers of uneven length are packed side by side. The
+benchmark's chart takes a quarter of a second at 100,000 vertices, but half a minute if it's turned by
+45 degrees.
 
 ## What's proved, and what's tested
 **Proved** of `triangulate`, in terms of your own vertices, for every call that returns a mesh:
@@ -77,10 +80,11 @@ a wrong mesh:
 - Snipping uses up the whole outline.
 
 **Where the proofs stop.** They don't say that a call returns a mesh, and so don't rule out a wrong
-refusal or a panic. Equal areas don't by themselves rule out an overlap. `triangulate` is generic,
-and is proved here for Int vertices, and for the vertex types of the demo and the benchmark. The
-claims suppose that `position` only reads its vertex. Your own `stet release` proves the package's
-inner preconditions again, which can take half a minute the first time.
+refusal or a panic. Nor do they say that an invalid polygon is refused, and equal areas don't by
+themselves rule out an overlap. `triangulate` is generic, and is proved here for Int vertices, and for
+the vertex types and `position` functions of the demo and the benchmark. The claims suppose that
+`position` only reads its vertex. Your own `stet release` proves the package's inner preconditions
+again, which can take half a minute the first time.
 
 **Only tested,** against slow, plain geometry on hand-made and random polygons with holes:
 - No triangle overlaps another or a hole, and every point is used.
