@@ -1,31 +1,43 @@
 # Notes
 
 ## Open questions about the spec
-- **Do "separate holes" have to be apart?** We read it as "given separately". Rings may touch at
-  single points, as they often do in maps and fonts. Rings that cross, or that share a stretch of
-  edge, are refused.
-- **What becomes of a vertex in the middle of a straight run?** It stays a corner of some triangle,
-  since dropping it would open a crack against a neighboring shape that uses it.
-- **What is "well-shaped"?** We take it to mean that the triangle's smallest angle is large.
-- **Is a quadratic worst case acceptable?** The spec gives no sizes. Tightly packed, slanted slivers
-  are slow (see Speed in README.md), which matters if strangers supply the polygons. A search tree
-  whose boxes can slant should help, but is a good deal more code.
+None.
 
 ## Rules that must always hold
+These hold for both calls. In a shape of loose rings, each part is a polygon.
+
 1. The triangles fill my polygon exactly: their areas add up to its area, and none overlaps another.
-2. No triangle covers any part of a hole.
+2. No triangle covers any part of a hole, except to fill an island in it.
 3. Every corner of a triangle is one of my vertices, and none of my points is left out.
 4. Every triangle winds counterclockwise, and none is flat.
 5. A bridge never crosses an edge or an earlier bridge.
 6. The table names two triangles as neighbors exactly when they share an edge.
-7. A polygon that makes sense is never refused, and one that doesn't is never silently filled.
+7. A polygon or shape that makes sense is never refused, and one that doesn't is never silently
+   filled.
 8. Whatever a refusal names is really at fault.
-9. Of the ears that are left, the best-shaped is snipped first, to within rounding.
+9. Of the ears that are left in a part, the best-shaped is snipped first, to within rounding.
+   Well-shaped means that the smallest angle is large.
+
+These hold for a shape of loose rings.
+
+10. The triangles cover exactly what lies inside an odd number of my rings, and none overlaps another.
+11. Each part's range fills that part and nothing else: its areas add up exactly to the outer ring's,
+    less its holes'. The ranges follow one another from the first triangle to the last.
+12. Triangles of different parts are never neighbors.
+13. Reordering or reversing rings never changes what's filled, or whether the shape is refused.
+14. A boundary and then its holes, if `triangulate` accepts them, give the very same mesh, as one part.
 
 ## Other rules that a user would notice
-- A polygon with several faults is refused for one of them. A flat ring is reported before any other.
+- A polygon or shape with several faults is refused for one of them. The first flat ring is reported
+  before any other fault.
 - A ring may pass through itself at a vertex, as a pinwheel does, if all its lobes wind the same way.
   Two edges that cross where neither of them ends are always refused.
-- The same input always gives the same mesh, and its triangles are in the order they were snipped.
-- Rings that touch can part the polygon into pieces. Triangles that meet only at a point aren't
-  neighbors.
+- A shared stretch of edge, or a slit of no width, is refused, even between parts.
+- A misplaced ring is named by a point where it goes wrong. As everywhere, the first vertex at that
+  point stands for it, even if that's a vertex of another ring that touches there.
+- A ring that goes around another's pocket, from inside that other ring, is partly inside it and
+  partly outside, and so is misplaced.
+- The same input always gives the same mesh, and each part's triangles are in the order they were
+  snipped.
+- Rings that touch can split a part into pieces, and it's still one part. Triangles that meet only at
+  a point aren't neighbors.
