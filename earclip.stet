@@ -8,6 +8,7 @@ import ./core/bridges
 import ./core/ears
 import ./core/geometry { Point }
 import ./core/mesh
+import ./core/nesting { Nesting }
 import ./core/problem
 import ./core/rings
 import ./core/sweep
@@ -48,7 +49,7 @@ pub fn triangulate<Vertex>(
     rings.divides_as_joined(polygon, ring_list)
   }
 
-  var tracing = sweep.trace(points, ring_list)
+  var tracing = sweep.trace(points, ring_list, Nesting.of_polygon(ring_list.size))
   if not audit.passes(tracing.outline, ring_list) { panic("the outline matches the polygon") }
   chosen = bridges.choose(tracing.outline, tracing.sight_lines)
   bridges.build(edit tracing.outline, chosen)

@@ -1,3 +1,4 @@
+import ./nesting { Nesting }
 import ./rings
 import ./sweep
 
@@ -6,7 +7,7 @@ import ./sweep
 fn frame() -> (Outline, List<Ring>) {
   points = [(0, 0), (9, 0), (9, 9), (0, 9), (3, 3), (6, 3), (4, 6)].map(((x, y)) => Point { x, y })
   ring_list = rings.divide(points, [4, 3])
-  (sweep.trace(points, ring_list).outline, ring_list)
+  (sweep.trace(points, ring_list, Nesting.of_polygon(2)).outline, ring_list)
 }
 
 test "the sweep's outline passes" {

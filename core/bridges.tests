@@ -1,5 +1,6 @@
 import random
 import ./ears
+import ./nesting { Nesting }
 import ./rings
 import ./sweep
 import ../tests/plain { Ring, Segment, crosses, edges_of, flaw_in, is_within }
@@ -7,7 +8,8 @@ import ../tests/polygons { GridSize, grow, specks }
 
 fn tracing_of(polygon: [Ring]) -> sweep.Tracing {
   points = polygon.flat_map(ring => ring.map(((x, y)) => Point { x, y }))
-  sweep.trace(points, rings.divide(points, polygon.map(ring => ring.size)))
+  ring_list = rings.divide(points, polygon.map(ring => ring.size))
+  sweep.trace(points, ring_list, Nesting.of_polygon(polygon.size))
 }
 
 fn bridges_of(polygon: [Ring]) -> List<Segment> {

@@ -1,5 +1,6 @@
 import earclip
 import ./bridges
+import ./nesting { Nesting }
 import ./rings
 import ./sweep
 import ../tests/plain { Ring }
@@ -9,7 +10,8 @@ import ../tests/replay { snips_best_ears }
 // The outline that clipping starts from, which runs over and back along each bridge.
 fn bridged_outline(polygon: [Ring]) -> Outline {
   points = polygon.flat_map(ring => ring.map(((x, y)) => Point { x, y }))
-  var tracing = sweep.trace(points, rings.divide(points, polygon.map(ring => ring.size)))
+  ring_list = rings.divide(points, polygon.map(ring => ring.size))
+  var tracing = sweep.trace(points, ring_list, Nesting.of_polygon(polygon.size))
   bridges.build(edit tracing.outline, bridges.choose(tracing.outline, tracing.sight_lines))
   tracing.outline
 }

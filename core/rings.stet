@@ -3,8 +3,7 @@
 import ./geometry { Point, turn }
 import ./problem { Problem }
 
-// `fills_left` says which side of the ring's edges is to be filled, going in the caller's order.
-pub data Ring { start: Int, end: Int, fills_left: Bool }
+pub data Ring { start: Int, end: Int, is_counterclockwise: Bool }
 
 pub const boundary = 0
 
@@ -27,12 +26,11 @@ pub fn divide(points: [Point], sizes: [Int]) -> List<Ring> fails Problem {
     invariant have_sizes(rings, sizes[..number]) and start == sizes[..number].sum()
 
     end = start + size
-    is_hole = number != boundary
     if is_flat(points[start..end]) {
-      fail if is_hole { :flat_hole(number - 1) } else { :flat_boundary }
+      fail if number == boundary { :flat_boundary } else { :flat_hole(number - 1) }
     }
 
-    rings.push(Ring { start, end, fills_left: is_counterclockwise(points[start..end]) != is_hole })
+    rings.push(Ring { start, end, is_counterclockwise: is_counterclockwise(points[start..end]) })
     start = end
   }
 

@@ -1,3 +1,4 @@
+import ./nesting { Nesting }
 import ./rings
 import ./sweep
 
@@ -15,7 +16,7 @@ test "bridges that land on one corner all stay in the way of later ones" {
   boundary = [at(0, 0), at(90, -90), at(90, 90)]
   holes = [at(20, -9), at(21, -9), at(21, -8), at(30, 9), at(31, 9), at(31, 8)]
   points = boundary[..] + holes
-  traced = sweep.trace(points, rings.divide(points, [3, 3, 3])).outline
+  traced = sweep.trace(points, rings.divide(points, [3, 3, 3]), Nesting.of_polygon(3)).outline
   var survey = Survey.new(traced), effort = 1_000
   (from, to) = (at(10, 0), at(10, each(-8, 8)))
   expect survey.is_clear(from, to, edit effort)

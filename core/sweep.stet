@@ -7,9 +7,10 @@
 
 import ./cursor_list { CursorList }
 import ./geometry { Point, Turn, crosses, double_area, is_along, is_between, is_on, turn }
+import ./nesting { Nesting }
 import ./outline { Bridge, Corner, Outline }
 import ./problem { Problem }
-import ./rings { Ring, boundary, polygon_in }
+import ./rings { Ring, polygon_in }
 
 part proofs/sweep
 
@@ -19,16 +20,13 @@ data Edge {
   left: Point,
   right: Point,
   ring: Int,
-  name: Int,  // The vertex that it starts from, in the caller's order.
-  fills_above: Bool,
+  name: Int,             // The vertex that it starts from, in the caller's order.
+  encloses_above: Bool,  // Whether the inside of its ring is above it.
 }
 
 // An edge on the line. If it fills above, then `latest_corner` is the last corner that the line
 // passed between this edge and the next one up. Nothing lies between that corner and the line.
 data ActiveEdge { edge: Edge, left_corner: Int, latest_corner: Int }
-
-// What's on one side of an edge. A ring's empty side is its hole, or the boundary's outside.
-type Region = filled | emptied_by(Int)
 
 // The corners are numbered in the order of their points. There's a sight line for each corner that
 // juts out to the left, in that order too. It meets no edge, and no bridge from an earlier corner
@@ -40,13 +38,15 @@ pub data Tracing { outline: Outline, sight_lines: List<Bridge> }
 type Sweep {
   outline: Outline,
   sight_lines: List<Bridge>,
+  nesting: Nesting,
   line: CursorList<ActiveEdge>,
   ending: List<ActiveEdge>,
   starting: List<Edge>,
   polygon: ProofOnly<List<List<Point>>>,  // The points of each ring.
 }
 
-pub fn trace(take points: List<Point>, rings: [Ring]) -> Tracing fails Problem {
+pub fn trace(take points: List<Point>, rings: [Ring], take nesting: Nesting) -> Tracing
+    fails Problem {
   proved require every ring in rings { 0 <= ring.start <= ring.end <= points.size }
   claim if succeeds { result.outline.points == old points }
   claim if succeeds { result.outline.has_no_cuts() }
@@ -57,6 +57,7 @@ pub fn trace(take points: List<Point>, rings: [Ring]) -> Tracing fails Problem {
     polygon: proof_only(polygon_in(points, rings)),
     outline: Outline { points, corners: [] },
     sight_lines: [],
+    nesting,
     line: CursorList.new(),
     ending: [],
     starting: [],
@@ -94,12 +95,15 @@ fn Edge.side_of(self, point: Point) -> Turn { turn(@left, @right, point) }
 
 fn Edge.reaches(self, point: Point) -> Bool { point == @right or is_between(@left, @right, point) }
 
-fn Edge.region_above(self) -> Region {
-  if @fills_above { :filled } else { :emptied_by(@ring) }
+fn Edge.fills_above(self, nesting: Nesting) -> Bool { @encloses_above != nesting.is_hole(@ring) }
+
+// The innermost ring around what's just above the edge, if there's any.
+fn Edge.ring_above(self, nesting: Nesting) -> Int? {
+  if @encloses_above { @ring } else { nesting.parent(@ring) }
 }
 
-fn Edge.region_below(self) -> Region {
-  if @fills_above { :emptied_by(@ring) } else { :filled }
+fn Edge.ring_below(self, nesting: Nesting) -> Int? {
+  if @encloses_above { nesting.parent(@ring) } else { @ring }
 }
 
 // Takes the edges that reach a point off the line, and leaves the cursor where they were.
@@ -151,7 +155,7 @@ fn Sweep.find_starting_edges(edit self, stop: [Vertex], rings: [Ring]) fails Pro
         right: after,
         ring: vertex.ring,
         name: vertex.index,
-        fills_above: ring.fills_left,
+        encloses_above: ring.is_counterclockwise,
       })
     }
 
@@ -163,7 +167,7 @@ fn Sweep.find_starting_edges(edit self, stop: [Vertex], rings: [Ring]) fails Pro
         right: before,
         ring: vertex.ring,
         name,
-        fills_above: not ring.fills_left,
+        encloses_above: not ring.is_counterclockwise,
       })
     }
   }
@@ -178,26 +182,23 @@ fn Sweep.find_starting_edges(edit self, stop: [Vertex], rings: [Ring]) fails Pro
 }
 
 // Two edges are neighbors on the line before they can cross, so only neighbors need checking. They
-// also have to agree on what's between them.
+// also have to agree on which ring is around what's between them.
 fn Sweep.check_new_neighbors(self, vertex: Int) fails Problem {
   var below: Edge? = @line.previous()?.edge
   for edge in @starting {
-    check_neighbors(below, edge, vertex)
+    @check_neighbors(below, edge, vertex)
     below = edge
   }
 
-  check_neighbors(below, @line.next()?.edge, vertex)
+  @check_neighbors(below, @line.next()?.edge, vertex)
 }
 
-fn check_neighbors(below: Edge?, above: Edge?, vertex: Int) fails Problem {
+fn Sweep.check_neighbors(self, below: Edge?, above: Edge?, vertex: Int) fails Problem {
   if below is some(a) and above is some(b) and crosses(a.left, a.right, b.left, b.right) {
     fail crossing(a, b)
   }
 
-  outside = Region.emptied_by(boundary)
-  seen_from_below = below?.region_above() else outside
-  seen_from_above = above?.region_below() else outside
-  if seen_from_below != seen_from_above { fail :misplaced_ring(vertex) }
+  if below?.ring_above(@nesting) != above?.ring_below(@nesting) { fail :misplaced_ring(vertex) }
 }
 
 fn crossing(a: Edge, b: Edge) -> Problem { :edges_cross(min(a.name, b.name), max(a.name, b.name)) }
@@ -218,7 +219,7 @@ fn Sweep.add_corners(edit self, vertex: Int) {
   // Going counterclockwise from straight down, wedges are filled and empty in turn, so the edges
   // pair up. If straight down is filled, the first edge pairs with the last.
   var place = 0
-  if edit @line.previous() is some(below) and below.edge.fills_above {
+  if edit @line.previous() is some(below) and below.edge.fills_above(@nesting) {
     if @ending.is_empty() {
       @sight_lines.push(Bridge { from: first, to: below.latest_corner })
     }
@@ -238,7 +239,12 @@ fn Sweep.add_corners(edit self, vertex: Int) {
   for active in reverse @ending {
     left = active.left_corner
     right = first + place / 2 % count
-    if active.edge.fills_above { @outline.link(left, right) } else { @outline.link(right, left) }
+    if active.edge.fills_above(@nesting) {
+      @outline.link(left, right)
+    } else {
+      @outline.link(right, left)
+    }
+
     place += 1
   }
 }
