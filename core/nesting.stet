@@ -5,7 +5,13 @@ import ./rings { boundary }
 // `parent` is the ring directly around this one. A hole is inside an odd number of others.
 data Place { parent: Int?, is_hole: Bool }
 
-pub type Nesting { places: List<Place> }
+// A ring's place is none until it's known.
+pub type Nesting { places: List<Place?> }
+
+// Loose rings, which the sweep places as it meets them.
+pub fn Nesting.unknown(ring_count: Size) -> Nesting {
+  Nesting { places: List.filled(ring_count, none) }
+}
 
 // A boundary, and then holes that all have to lie directly inside it.
 pub fn Nesting.of_polygon(ring_count: Size) -> Nesting {
@@ -17,6 +23,16 @@ pub fn Nesting.of_polygon(ring_count: Size) -> Nesting {
   }
 }
 
-pub fn Nesting.parent(self, ring: Int) -> Int? { @places[ring].parent }
+// Puts a ring directly inside `parent`, unless it already has a place.
+pub fn Nesting.place_if_new(edit self, ring: Int, parent: Int?) {
+  if @places[ring] is not none { return }
+  @places[ring] = Place { parent, is_hole: parent is some(around) and not @is_hole(around) }
+}
 
-pub fn Nesting.is_hole(self, ring: Int) -> Bool { @places[ring].is_hole }
+pub fn Nesting.parent(self, ring: Int) -> Int? { @place_of(ring).parent }
+
+pub fn Nesting.is_hole(self, ring: Int) -> Bool { @place_of(ring).is_hole }
+
+fn Nesting.place_of(self, ring: Int) -> Place {
+  @places[ring] else panic("a ring is placed as soon as it's met")
+}

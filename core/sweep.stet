@@ -1,4 +1,4 @@
-// Checks a polygon and turns it into an outline, by sweeping a line across it from left to right.
+// Checks rings and turns them into an outline, by sweeping a line across them from left to right.
 //
 // The line stops once at each distinct point. It's thought of as very slightly tilted, so that it
 // meets the lower of two points with the same x first, and no edge is parallel to it. At each stop,
@@ -30,8 +30,8 @@ data ActiveEdge { edge: Edge, left_corner: Int, latest_corner: Int }
 
 // The corners are numbered in the order of their points. There's a sight line for each corner that
 // juts out to the left, in that order too. It meets no edge, and no bridge from an earlier corner
-// to one still earlier.
-pub data Tracing { outline: Outline, sight_lines: List<Bridge> }
+// to one still earlier. Every ring has its place in `nesting`.
+pub data Tracing { outline: Outline, sight_lines: List<Bridge>, nesting: Nesting }
 
 // `line` has the edges that the line crosses. `ending` and `starting` have those on the left and on
 // the right of the current stop. All three go from the bottom up.
@@ -72,7 +72,11 @@ pub fn trace(take points: List<Point>, rings: [Ring], take nesting: Nesting) -> 
     sweep.add_corners(stop[0].index)
   }
 
-  Tracing { outline: take sweep.outline, sight_lines: take sweep.sight_lines }
+  Tracing {
+    outline: take sweep.outline,
+    sight_lines: take sweep.sight_lines,
+    nesting: take sweep.nesting,
+  }
 }
 
 // The sorts are stable, so of the vertices at one point, the caller's first comes first.
@@ -183,9 +187,11 @@ fn Sweep.find_starting_edges(edit self, stop: [Vertex], rings: [Ring]) fails Pro
 
 // Two edges are neighbors on the line before they can cross, so only neighbors need checking. They
 // also have to agree on which ring is around what's between them.
-fn Sweep.check_new_neighbors(self, vertex: Int) fails Problem {
+fn Sweep.check_new_neighbors(edit self, vertex: Int) fails Problem {
   var below: Edge? = @line.previous()?.edge
   for edge in @starting {
+    // A ring is first met at the lowest edge of its least point, so what's below is outside it.
+    @nesting.place_if_new(edge.ring, below?.ring_above(@nesting))
     @check_neighbors(below, edge, vertex)
     below = edge
   }

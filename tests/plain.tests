@@ -44,28 +44,42 @@ pub fn crosses(first: Segment, second: Segment) -> Bool {
   cross(a, b, c) * cross(a, b, d) < 0 and cross(c, d, a) * cross(c, d, b) < 0
 }
 
-// Whether rings make a polygon. Their edges may meet only at points where one of them ends. Each
-// ring goes around any spot once or not at all, and a spot in a hole is in the boundary, and in no
-// other hole.
+// Whether rings make a polygon, in which a spot in a hole is in the boundary, and in no other hole.
 pub fn is_valid(rings: [Ring]) -> Bool {
-  if rings.any(ring => double_area(ring) == 0) { return false }
+  regions = regions_of(rings) else return false
+  regions.all(around => around is [] | [0] | [0, _])
+}
+
+// Lists the rings around each region of the plane, in ascending order. Returns none unless edges
+// meet only at points where one of them ends, and each ring goes around any spot once or not at
+// all.
+pub fn regions_of(rings: [Ring]) -> List<List<Int>>? {
+  if rings.any(ring => double_area(ring) == 0) { return none }
   edges = rings.flat_map(ring => edges_of(ring))
-  if edges.any(first => edges.any(second => crosses(first, second))) { return false }
+  if edges.any(first => edges.any(second => crosses(first, second))) { return none }
 
   spots = rings.flat_map(ring => ring)
   pieces = rings.flat_map(ring => pieces_of(ring, spots))
-  if Set.of(pieces.map(((a, b)) => (min(a, b), max(a, b)))).size != pieces.size { return false }
+  if Set.of(pieces.map(((a, b)) => (min(a, b), max(a, b)))).size != pieces.size { return none }
 
   // Every region borders some piece, so it's enough to look just beside the middle of each.
   enlarged = rings.map(ring => ring.map(((x, y)) => (x * 100_000, y * 100_000)))
   directions = rings.map(ring => double_area(ring).sign())
-  pieces.all(((a, b)) => [-1, 1].all(side => {
-    x = (a.0 + b.0) * 50_000 + side * (a.1 - b.1)
-    y = (a.1 + b.1) * 50_000 + side * (b.0 - a.0)
-    laps = List.filled_by(rings.size, i => winding(enlarged[i], (x, y)) * directions[i])
-    laps.all(count => count is 0 | 1) and laps[1..].sum() <= laps[0]
-  }))
+  var regions = List<List<Int>>()
+  for (a, b) in pieces {
+    for side in [-1, 1] {
+      x = (a.0 + b.0) * 50_000 + side * (a.1 - b.1)
+      y = (a.1 + b.1) * 50_000 + side * (b.0 - a.0)
+      laps = List.filled_by(rings.size, i => winding(enlarged[i], (x, y)) * directions[i])
+      if laps.any(count => count is not 0 | 1) { return none }
+      regions.push_unique(numbers_of(rings).filter(ring => laps[ring] == 1))
+    }
+  }
+
+  regions
 }
+
+pub fn numbers_of(rings: [Ring]) -> List<Int> { List.filled_by(rings.size, number => number) }
 
 // How many times a ring goes counterclockwise around a spot that isn't on it.
 pub fn winding(ring: [Spot], spot: Spot) -> Int {

@@ -2,6 +2,7 @@
 
 import math { tau }
 import random
+import ./loose { is_shape }
 import ./plain { Ring, Spot, is_valid }
 
 pub type GridSize = Int where 3 <= it <= 40
@@ -18,6 +19,40 @@ pub fn grow(seed: u32, grid: GridSize, attempts: Int, visit: fn([Ring])) -> List
   }
 
   rings
+}
+
+// The same for loose rings. They start as squares one inside the next, and are kept shuffled.
+pub fn grow_shape(seed: u32, grid: GridSize, attempts: Int, visit: fn([Ring])) -> List<Ring> {
+  var rng = random.new(seed)
+  gap = 1 + grid / 10
+  var rings = List.filled_by(min(rng.below(6), (grid - 1) / (2 * gap)) + 1, i => {
+    square(i * gap, grid - i * gap)
+  })
+
+  for _ in 0..attempts {
+    var attempt = if rng.below(4) == 0 {
+      rings + [among_spots_of(rings, edit rng)]
+    } else {
+      changed(rings, edit rng, grid)
+    }
+
+    rng.shuffle(edit attempt)
+    visit(attempt)
+    if is_shape(attempt) { rings = attempt }
+  }
+
+  rings
+}
+
+pub fn square(low: Int, high: Int) -> Ring { [(low, low), (high, low), (high, high), (low, high)] }
+
+// A ring whose vertices are at or beside those of others, so that it may pass through them there.
+fn among_spots_of(rings: [Ring], edit rng: random.Rng) -> Ring {
+  spots = rings.flat_map(ring => ring)
+  List.filled_by(3 + rng.below(2), _ => {
+    reach = rng.below(2)
+    near(spots[rng.below(spots.size)], edit rng, reach)
+  })
 }
 
 // A few rings of a few vertices each, which are put anywhere, so they seldom make a polygon.
