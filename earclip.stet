@@ -44,12 +44,18 @@ pub fn triangulate<Vertex>(
   claim if succeeds { mesh.is_open_only_along(result, numbered, polygon) }
 
   points = read_points(boundary, holes, position)
-  ring_list = rings.divide(points, [boundary.size] + holes.map(hole => hole.size))
+  ring_list = rings.divide(points, [boundary.size] + holes.map(hole => hole.size)) catch fault {
+    fail fault.in_polygon()
+  }
+
   prove rings.polygon_in(points, ring_list) == polygon by {
     rings.divides_as_joined(polygon, ring_list)
   }
 
-  var tracing = sweep.trace(points, ring_list, Nesting.of_polygon(ring_list.size))
+  var tracing = sweep.trace(points, ring_list, Nesting.of_polygon(ring_list.size)) catch fault {
+    fail fault.in_polygon()
+  }
+
   if not audit.passes(tracing.outline, ring_list) { panic("the outline matches the polygon") }
   chosen = bridges.choose(tracing.outline, tracing.sight_lines)
   bridges.build(edit tracing.outline, chosen)

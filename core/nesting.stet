@@ -1,6 +1,6 @@
 // Which rings lie inside which.
 
-import ./rings { boundary }
+const boundary = 0
 
 // `parent` is the ring directly around this one. A hole is inside an odd number of others.
 data Place { parent: Int?, is_hole: Bool }

@@ -1,11 +1,9 @@
 // The caller's rings, each of which is a range in one list of points.
 
 import ./geometry { Point, turn }
-import ./problem { Problem }
+import ./problem { ShapeProblem }
 
 pub data Ring { start: Int, end: Int, is_counterclockwise: Bool }
-
-pub const boundary = 0
 
 // The points of each ring.
 pub spec fn polygon_in(points: [Point], rings: [Ring]) -> List<List<Point>> {
@@ -14,8 +12,8 @@ pub spec fn polygon_in(points: [Point], rings: [Ring]) -> List<List<Point>> {
   })
 }
 
-// Divides points into rings of the given sizes: the boundary, and then the holes.
-pub fn divide(points: [Point], sizes: [Int]) -> List<Ring> fails Problem {
+// Divides points into rings of the given sizes.
+pub fn divide(points: [Point], sizes: [Int]) -> List<Ring> fails ShapeProblem {
   claim if succeeds { have_sizes(result, sizes) }
   claim if succeeds {
     every ring in result { 0 <= ring.start <= ring.end <= points.size }
@@ -26,10 +24,7 @@ pub fn divide(points: [Point], sizes: [Int]) -> List<Ring> fails Problem {
     invariant have_sizes(rings, sizes[..number]) and start == sizes[..number].sum()
 
     end = start + size
-    if is_flat(points[start..end]) {
-      fail if number == boundary { :flat_boundary } else { :flat_hole(number - 1) }
-    }
-
+    if is_flat(points[start..end]) { fail :flat_ring(number) }
     rings.push(Ring { start, end, is_counterclockwise: is_counterclockwise(points[start..end]) })
     start = end
   }

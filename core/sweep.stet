@@ -9,7 +9,7 @@ import ./cursor_list { CursorList }
 import ./geometry { Point, Turn, crosses, double_area, is_along, is_between, is_on, turn }
 import ./nesting { Nesting }
 import ./outline { Bridge, Corner, Outline }
-import ./problem { Problem }
+import ./problem { ShapeProblem }
 import ./rings { Ring, polygon_in }
 
 part proofs/sweep
@@ -46,7 +46,7 @@ type Sweep {
 }
 
 pub fn trace(take points: List<Point>, rings: [Ring], take nesting: Nesting) -> Tracing
-    fails Problem {
+    fails ShapeProblem {
   proved require every ring in rings { 0 <= ring.start <= ring.end <= points.size }
   claim if succeeds { result.outline.points == old points }
   claim if succeeds { result.outline.has_no_cuts() }
@@ -126,7 +126,7 @@ fn Sweep.take_ending_edges(edit self, point: Point) {
   }
 }
 
-fn Sweep.find_starting_edges(edit self, stop: [Vertex], rings: [Ring]) fails Problem {
+fn Sweep.find_starting_edges(edit self, stop: [Vertex], rings: [Ring]) fails ShapeProblem {
   proved require not stop.is_empty() and @are_ending_at(stop[0].point)
   proved require every vertex in stop {
     vertex.is_in(@outline.points, rings) and vertex.point == stop[0].point
@@ -187,7 +187,7 @@ fn Sweep.find_starting_edges(edit self, stop: [Vertex], rings: [Ring]) fails Pro
 
 // Two edges are neighbors on the line before they can cross, so only neighbors need checking. They
 // also have to agree on which ring is around what's between them.
-fn Sweep.check_new_neighbors(edit self, vertex: Int) fails Problem {
+fn Sweep.check_new_neighbors(edit self, vertex: Int) fails ShapeProblem {
   var below: Edge? = @line.previous()?.edge
   for edge in @starting {
     // A ring is first met at the lowest edge of its least point, so what's below is outside it.
@@ -199,7 +199,7 @@ fn Sweep.check_new_neighbors(edit self, vertex: Int) fails Problem {
   @check_neighbors(below, @line.next()?.edge, vertex)
 }
 
-fn Sweep.check_neighbors(self, below: Edge?, above: Edge?, vertex: Int) fails Problem {
+fn Sweep.check_neighbors(self, below: Edge?, above: Edge?, vertex: Int) fails ShapeProblem {
   if below is some(a) and above is some(b) and crosses(a.left, a.right, b.left, b.right) {
     fail crossing(a, b)
   }
@@ -207,7 +207,9 @@ fn Sweep.check_neighbors(self, below: Edge?, above: Edge?, vertex: Int) fails Pr
   if below?.ring_above(@nesting) != above?.ring_below(@nesting) { fail :misplaced_ring(vertex) }
 }
 
-fn crossing(a: Edge, b: Edge) -> Problem { :edges_cross(min(a.name, b.name), max(a.name, b.name)) }
+fn crossing(a: Edge, b: Edge) -> ShapeProblem {
+  :edges_cross(min(a.name, b.name), max(a.name, b.name))
+}
 
 // Makes a corner for each filled wedge around the stop, and puts the starting edges on the line.
 fn Sweep.add_corners(edit self, vertex: Int) {
