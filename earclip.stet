@@ -59,7 +59,8 @@ pub fn triangulate<Vertex>(
   if not audit.passes(tracing.outline, ring_list) { panic("the outline matches the polygon") }
   chosen = bridges.choose(tracing.outline, tracing.sight_lines)
   bridges.build(edit tracing.outline, chosen)
-  ears.clip(take tracing.outline, chosen.size)
+  batches = ears.one_batch(tracing.outline)
+  ears.clip(take tracing.outline, chosen.size, batches).mesh
 }
 
 // The points of the boundary, and then those of each hole.

@@ -60,7 +60,8 @@ test "sight lines and short bridges can be mixed, when effort runs out" (
 
     var outline = copy tracing.outline
     build(edit outline, bridges)
-    expect flaw_in(ears.clip(outline, bridges.size), polygon) is none
+    mesh = ears.clip(outline, bridges.size, ears.one_batch(outline)).mesh
+    expect flaw_in(mesh, polygon) is none
   }
 }
 

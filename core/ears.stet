@@ -40,24 +40,37 @@ spec fn Clipper.edges(self) -> List<Edge> { @builder.sides + @outline.edges() }
 // What's been filled, and what's still to be.
 spec fn Clipper.area(self) -> Int { total_area(@builder.mesh, @outline.points) + @outline.area() }
 
-pub fn clip(take outline: Outline, bridge_count: Size) -> Mesh {
+// The triangles of batch b are those from `limits[b]` up to `limits[b + 1]`.
+pub data Clipping { mesh: Mesh, limits: List<Int> }
+
+// Uses up one batch of corners after another. Each batch has all the corners of some loops.
+pub fn clip(take outline: Outline, bridge_count: Size, batches: [List<Int>]) -> Clipping {
   proved require outline.is_linked() and are_paired(outline.edges(), bridge_count)
   spec whole = old outline
-  claim winds_counterclockwise(result, whole.points)
-  claim total_area(result, whole.points) == whole.area()
-  claim neighbors_share_sides(result)
-  claim is_open_only_at(result, whole.edges())
+  claim winds_counterclockwise(result.mesh, whole.points)
+  claim total_area(result.mesh, whole.points) == whole.area()
+  claim neighbors_share_sides(result.mesh)
+  claim is_open_only_at(result.mesh, whole.edges())
 
-  var clipper = Clipper.new(outline, bridge_count)
-  while clipper.candidates.pop(is_better) is some(candidate) {
+  var clipper = Clipper.new(outline, bridge_count), limits: List<Int> = [0]
+  for batch in batches {
     invariant clipper.is_consistent() and clipper.outline.points == whole.points
     invariant clipper.area() == whole.area()
     invariant adds_only_cuts(clipper.edges(), whole.edges())
 
-    // A corner that fails is dropped. A point in its triangle can't be snipped away while the
-    // triangle stands, so the corner needs another try only when it gets a new neighbor.
-    is_current = candidate.version == clipper.versions[candidate.corner]
-    if is_current and clipper.is_ear(candidate.corner) { clipper.snip(candidate.corner) }
+    for corner in batch { clipper.queue(corner) }
+    while clipper.candidates.pop(is_better) is some(candidate) {
+      invariant clipper.is_consistent() and clipper.outline.points == whole.points
+      invariant clipper.area() == whole.area()
+      invariant adds_only_cuts(clipper.edges(), whole.edges())
+
+      // A corner that fails is dropped. A point in its triangle can't be snipped away while the
+      // triangle stands, so the corner needs another try only when it gets a new neighbor.
+      is_current = candidate.version == clipper.versions[candidate.corner]
+      if is_current and clipper.is_ear(candidate.corner) { clipper.snip(candidate.corner) }
+    }
+
+    limits.push(clipper.builder.mesh.triangles.size)
   }
 
   if not clipper.outline.is_used_up() { panic("every loop that doesn't cross itself has an ear") }
@@ -66,7 +79,11 @@ pub fn clip(take outline: Outline, bridge_count: Size) -> Mesh {
     clipper.outline.edges(),
     clipper.builder.cut_count(),
   )
-  (take clipper.builder).finish()
+  Clipping { mesh: (take clipper.builder).finish(), limits }
+}
+
+pub fn one_batch(outline: Outline) -> List<List<Int>> {
+  [List.filled_by(outline.corners.size, corner => corner)]
 }
 
 fn is_better(a: Candidate, b: Candidate) -> Bool { a.score > b.score }
@@ -77,7 +94,7 @@ fn Clipper.new(take outline: Outline, bridge_count: Size) -> Clipper {
 
   size = outline.corners.size
   obstacles = find_obstacles(outline)
-  var clipper = Clipper {
+  Clipper {
     obstacle_tree: BoxTree.new(obstacles, point => Bounds.of(point)),
     obstacles,
     outline,
@@ -85,9 +102,6 @@ fn Clipper.new(take outline: Outline, bridge_count: Size) -> Clipper {
     versions: List.filled(size, 0),
     builder: MeshBuilder.new(bridge_count),
   }
-
-  for corner in 0..size { clipper.queue(corner) }
-  clipper
 }
 
 // If a corner's triangle holds any other points, those farthest from the cut include a reflex

@@ -52,6 +52,14 @@ test "the best ear is taken first in random polygons with holes" (seed: u32, gri
   expect takes_best_ears(grow(seed, grid, 80, _ => {}))
 }
 
+test "a batch is used up before the next is begun, even if the next has better ears" {
+  // Corners are in the order of their points, and where the lobes meet the square's comes first.
+  outline = bridged_outline([[(0, 0), (90, 0), (99, 0), (99, 9), (90, 9), (90, 0), (0, 1)]])
+  clipping = clip(outline, 0, [[0, 1, 3], [2, 4, 5, 6]])
+  expect clipping.limits == [0, 1, 3]
+  expect clipping.mesh.triangles[0].sorted() == [0, 1, 6]
+}
+
 // How many obstacles are looked at to find that a triangle is an ear, on average.
 fn tries_per_triangle(polygon: [Ring]) -> Int {
   clipper = Clipper.new(bridged_outline(polygon), 0)
