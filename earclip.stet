@@ -1,4 +1,5 @@
-// Cuts a polygon with holes into triangles that index the caller's own vertices.
+// Cuts a polygon with holes, or a shape of loose rings, into triangles that index the caller's own
+// vertices.
 
 pub module
 
@@ -9,12 +10,16 @@ import ./core/ears
 import ./core/geometry { Point }
 import ./core/mesh
 import ./core/nesting { Nesting }
+import ./core/parts
 import ./core/problem
 import ./core/rings
 import ./core/sweep
 
 pub type Mesh = mesh.Mesh
 pub type Problem = problem.Problem
+pub type Shape = parts.Shape
+pub type Part = parts.Part
+pub type ShapeProblem = problem.ShapeProblem
 
 // Triangulates a polygon. `position` returns a vertex's x and y.
 //
@@ -26,7 +31,7 @@ pub fn triangulate<Vertex>(
   holes: [List<Vertex>],
   position: fn(Vertex) -> (Int, Int),
 ) -> Mesh fails Problem {
-  spec polygon = polygon_of(boundary, holes, position)
+  spec polygon = points_of([boundary] + holes, position)
   spec numbered = polygon.flat_map(ring => ring)
 
   // No vertex is invented, and every triangle winds the same way.
@@ -43,7 +48,7 @@ pub fn triangulate<Vertex>(
   // A side has a neighbor, unless it's on the boundary or a hole.
   claim if succeeds { mesh.is_open_only_along(result, numbered, polygon) }
 
-  points = read_points(boundary, holes, position)
+  points = read_points(holes, position, boundary.map(vertex => point_at(position(vertex))))
   ring_list = rings.divide(points, [boundary.size] + holes.map(hole => hole.size)) catch fault {
     fail fault.in_polygon()
   }
@@ -63,31 +68,48 @@ pub fn triangulate<Vertex>(
   ears.clip(take tracing.outline, chosen.size, batches).mesh
 }
 
-// The points of the boundary, and then those of each hole.
-spec fn polygon_of<Vertex: Exact>(
-  boundary: [Vertex],
-  holes: [List<Vertex>],
+// Triangulates what lies inside an odd number of rings, and says which triangles fill each part.
+// `position` returns a vertex's x and y.
+//
+// The rings may be in any order, wind either way, nest to any depth and touch at points. Vertices
+// are numbered from 0 through the rings as given, and of those at one point, the first stands for
+// them all.
+pub fn triangulate_shape<Vertex>(
+  loose_rings: [List<Vertex>],
   position: fn(Vertex) -> (Int, Int),
-) -> List<List<Point>> {
-  ([boundary] + holes).map(ring => {
-    ring.map(vertex => Point { x: position(vertex).0, y: position(vertex).1 })
-  })
+) -> Shape fails ShapeProblem {
+  points = read_points(loose_rings, position)
+  ring_list = rings.divide(points, loose_rings.map(ring => ring.size))
+  var tracing = sweep.trace(points, ring_list, Nesting.unknown(ring_list.size))
+  if not audit.has_closed_loops(tracing.outline) { panic("the outline is made of closed loops") }
+  chosen = bridges.choose(tracing.outline, tracing.sight_lines)
+  bridges.build(edit tracing.outline, chosen)
+  batches = parts.corners_of_each(tracing.outline, tracing.nesting)
+  clipping = ears.clip(take tracing.outline, chosen.size, batches)
+  Shape { parts: parts.list(tracing.nesting, clipping.limits), mesh: clipping.mesh }
 }
 
-fn read_points<Vertex>(
-  boundary: [Vertex],
-  holes: [List<Vertex>],
+// The points of each ring.
+spec fn points_of<Vertex: Exact>(
+  given: [List<Vertex>],
   position: fn(Vertex) -> (Int, Int),
-) -> List<Point> {
-  spec polygon = polygon_of(boundary, holes, position)
-  claim result == polygon.flat_map(ring => ring)
+) -> List<List<Point>> {
+  given.map(ring => ring.map(vertex => Point { x: position(vertex).0, y: position(vertex).1 }))
+}
 
-  var points = List<Point>()
-  for vertex in boundary { points.push(point_at(position(vertex))) }
-  for number, hole in holes {
+// Adds the points of some rings to those that have been read.
+fn read_points<Vertex>(
+  given: [List<Vertex>],
+  position: fn(Vertex) -> (Int, Int),
+  take points: List<Point> = [],
+) -> List<Point> {
+  spec polygon = points_of(given, position)
+  claim result == old points + polygon.flat_map(ring => ring)
+
+  for number, ring in given {
     spec earlier = points
-    for index, vertex in hole {
-      invariant points == earlier + polygon[number + 1][..index]
+    for index, vertex in ring {
+      invariant points == earlier + polygon[number][..index]
 
       points.push(point_at(position(vertex)))
     }

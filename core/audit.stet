@@ -16,7 +16,7 @@ pub fn passes(outline: Outline, rings: [Ring]) -> Bool {
     and outline_area(outline).compare(polygon_area(outline.points, rings)) == 0
 }
 
-fn has_closed_loops(outline: Outline) -> Bool {
+pub fn has_closed_loops(outline: Outline) -> Bool {
   claim result == outline.is_linked()
 
   corners = outline.corners[..]

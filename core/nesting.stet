@@ -29,9 +29,20 @@ pub fn Nesting.place_if_new(edit self, ring: Int, parent: Int?) {
   @places[ring] = Place { parent, is_hole: parent is some(around) and not @is_hole(around) }
 }
 
+pub fn Nesting.ring_count(self) -> Size { @places.size }
+
 pub fn Nesting.parent(self, ring: Int) -> Int? { @place_of(ring).parent }
 
 pub fn Nesting.is_hole(self, ring: Int) -> Bool { @place_of(ring).is_hole }
+
+// The outer ring of the part that a ring belongs to.
+pub fn Nesting.outer_ring(self, ring: Int) -> Int {
+  if @is_hole(ring) { @parent(ring) else panic("a hole is inside a ring") } else { ring }
+}
+
+pub fn Nesting.outer_rings(self) -> List<Int> {
+  List.filled_by(@ring_count(), ring => ring).filter(ring => not @is_hole(ring))
+}
 
 fn Nesting.place_of(self, ring: Int) -> Place {
   @places[ring] else panic("a ring is placed as soon as it's met")

@@ -5,7 +5,8 @@ import ./geometry { Point, Turn, double_area, is_along, turn }
 
 // What has to be filled is on the left of the path from `previous` through this corner to `next`.
 // The edge to `next` lies on the numbered `cut`, or on one of the polygon's edges if there's none.
-pub data Corner { vertex: Int, previous: Int, next: Int, cut: Int? = none }
+// `ring` is one of the rings of the part that the corner is in.
+pub data Corner { vertex: Int, previous: Int, next: Int, cut: Int? = none, ring: Int = 0 }
 
 // `points` has a point for each of the caller's vertices, and a corner's `vertex` is an index in
 // it.

@@ -253,6 +253,8 @@ fn Sweep.add_corners(edit self, vertex: Int) {
       @outline.link(right, left)
     }
 
+    @outline.corners[left].ring = active.edge.ring
+    @outline.corners[right].ring = active.edge.ring
     place += 1
   }
 }

@@ -1,0 +1,100 @@
+import earclip { Part, Shape, ShapeProblem }
+import ./plain { Ring, double_area }
+import ./polygons { square }
+
+fn shape_of(rings: [Ring]) -> Shape { earclip.triangulate_shape(rings, spot => spot) }
+
+// The area of each part's triangles. One that wound clockwise would count against it.
+fn areas_of(shape: Shape, rings: [Ring]) -> List<Int> {
+  spots = rings.flat_map(ring => ring)
+  shape.parts.map(part => {
+    triangles = shape.mesh.triangles[part.start..part.end]
+    triangles.sum(triangle => double_area(triangle.map(vertex => spots[vertex]))) / 2
+  })
+}
+
+fn vertices_in(shape: Shape, start: Int, end: Int) -> List<Int> {
+  Set.of(shape.mesh.triangles[start..end].flat_map(triangle => triangle)).keys().sorted()
+}
+
+fn neighbors_of(shape: Shape, triangle: Int) -> List<Int> {
+  shape.mesh.neighbors[triangle].filter_map(neighbor => neighbor)
+}
+
+fn solid(outer_ring: Int, start: Int, end: Int) -> Part {
+  Part { outer_ring, holes: [], in_hole: none, start, end }
+}
+
+test "the letter i has two parts, whichever way they wind" {
+  rings: List<Ring> = [[(0, 0), (2, 0), (2, 6), (0, 6)], [(0, 8), (0, 10), (2, 10), (2, 8)]]
+  shape = shape_of(rings)
+  expect shape.parts == [solid(0, 0, 2), solid(1, 2, 4)]
+  expect areas_of(shape, rings) == [12, 4]
+  expect vertices_in(shape, 2, 4) == [4, 5, 6, 7]
+  expect neighbors_of(shape, 2) == [3] and neighbors_of(shape, 3) == [2]
+}
+
+test "an island in a lake is a part of its own, even if it's given first" {
+  rings = [square(4, 6), square(2, 8), square(0, 10)]
+  shape = shape_of(rings)
+  island = Part { outer_ring: 0, holes: [], in_hole: 1, start: 0, end: 2 }
+  shore = Part { outer_ring: 2, holes: [1], in_hole: none, start: 2, end: 10 }
+  expect shape.parts == [island, shore]
+  expect areas_of(shape, rings) == [4, 64]
+}
+
+test "a vertex in the middle of another part's edge is a corner of both" {
+  rings: List<Ring> = [square(0, 4), [(4, 2), (8, 0), (8, 4)]]
+  shape = shape_of(rings)
+  expect shape.parts == [solid(0, 0, 3), solid(1, 3, 4)]
+  expect areas_of(shape, rings) == [16, 8]
+  expect vertices_in(shape, 0, 3) == [0, 1, 2, 3, 4]
+  expect neighbors_of(shape, 3).is_empty()
+}
+
+const pocketed: Ring = [(0, 0), (12, 0), (12, 12), (0, 12), (0, 0), (4, 8), (8, 8), (8, 4)]
+
+test "a ring in another's pocket is outside it" {
+  rings: List<Ring> = [pocketed, [(5, 5), (7, 5), (6, 7)]]
+  shape = shape_of(rings)
+  expect shape.parts == [solid(0, 0, 6), solid(1, 6, 7)]
+  expect areas_of(shape, rings) == [112, 2]
+  expect not vertices_in(shape, 0, 7).has(4)
+}
+
+test "squares may nest deeply" {
+  shape = shape_of(List.filled_by(500, i => square(-i - 1, i + 1)))
+  expect shape.parts == List.filled_by(250, p => {
+    in_hole = if p == 249 { none } else { some(2 * p + 2) }
+    Part { outer_ring: 2 * p + 1, holes: [2 * p], in_hole, start: 8 * p, end: 8 * p + 8 }
+  })
+}
+
+test "no rings give no triangles and no parts" {
+  shape = shape_of([])
+  expect shape.mesh.triangles.is_empty() and shape.mesh.neighbors.is_empty()
+  expect shape.parts.is_empty()
+}
+
+test "the first flat ring is refused before any other fault" {
+  crossing: Ring = [(2, 1), (6, 1), (2, 3)]
+  expect shape_of([square(0, 4), crossing, [(9, 9), (10, 10), (11, 11)], []]) fails :flat_ring(2)
+  expect shape_of([[], square(0, 4)]) fails :flat_ring(0)
+  expect shape_of([square(0, 4), crossing]) fails :edges_cross(1, 4)
+}
+
+test "a ring that's half in and half out is refused, though no edges cross" {
+  expect shape_of([square(0, 4), [(2, 2), (4, 0), (6, 2), (4, 4)]]) fails :misplaced_ring(1)
+}
+
+test "a ring that goes around another's pocket is refused" {
+  expect shape_of([pocketed, [(0, 0), (10, 2), (10, 10), (2, 10)]]) fails :misplaced_ring(0)
+}
+
+test "parts can't share a wall" {
+  expect shape_of([square(0, 4), [(4, 0), (8, 0), (8, 4), (4, 4)]]) fails :edges_overlap(1, 7)
+}
+
+test "a flat ring is put into words" {
+  expect "{ShapeProblem.flat_ring(2)}" == "ring 2 has no area"
+}
