@@ -1,12 +1,11 @@
 // Judges whether what a refusal names is really at fault, by the same plain geometry.
 
-import earclip { Problem }
-import ./plain { Ring, Segment, Spot, cross, crosses, edges_of, is_within, winding }
+import earclip { Problem, ShapeProblem }
+import ./plain { Ring, Segment, Spot, cross, crosses, edges_of, is_within, numbers_of, winding }
 
 pub fn is_true_of(problem: Problem, rings: [Ring]) -> Bool {
   has_flat_ring = rings.any(ring => is_flat(ring))
-  edges =
-    rings.flat_map(ring => List.filled_by(ring.size, i => (ring[i], ring[(i + 1) % ring.size])))
+  edges = numbered_edges(rings)
   match problem {
     :flat_boundary => is_flat(rings[0])
     :flat_hole(hole) => is_flat(rings[1..][hole])
@@ -18,6 +17,25 @@ pub fn is_true_of(problem: Problem, rings: [Ring]) -> Bool {
       not has_flat_ring and spots.find(spot) == vertex and is_misplaced_at(spot, rings)
     }
   }
+}
+
+pub fn is_true_of_shape(problem: ShapeProblem, rings: [Ring]) -> Bool {
+  first_flat = rings.find_where(ring => is_flat(ring))
+  edges = numbered_edges(rings)
+  match problem {
+    :flat_ring(ring) => first_flat == ring
+    :edges_cross(a, b) => first_flat is none and a < b and crosses(edges[a], edges[b])
+    :edges_overlap(a, b) => first_flat is none and a < b and overlaps(edges[a], edges[b])
+    :misplaced_ring(vertex) => {
+      spots = rings.flat_map(ring => ring)
+      spot = spots[vertex]
+      first_flat is none and spots.find(spot) == vertex and has_misplaced_ring_at(spot, rings)
+    }
+  }
+}
+
+fn numbered_edges(rings: [Ring]) -> List<Segment> {
+  rings.flat_map(ring => List.filled_by(ring.size, i => (ring[i], ring[(i + 1) % ring.size])))
 }
 
 fn is_flat(ring: [Spot]) -> Bool {
@@ -36,10 +54,33 @@ fn holds(segment: Segment, spot: Spot) -> Bool {
 
 const zoom = 100_000
 
-// Whether the rings wind wrongly around some place that's right beside a vertex. A ring that passes
-// through itself may wind either way, so it's taken to wind as it does just above its lowest edge
-// at its least point.
+// Whether the rings wind wrongly around some place that's right beside a vertex.
 fn is_misplaced_at(spot: Spot, rings: [Ring]) -> Bool {
+  laps_beside([spot], rings).any(laps => {
+    laps.any(count => count is not 0 | 1) or laps[1..].sum() > laps[0]
+  })
+}
+
+// Whether a ring through a spot winds wrongly beside it, or is partly inside another ring and
+// partly outside it.
+fn has_misplaced_ring_at(spot: Spot, rings: [Ring]) -> Bool {
+  here = laps_beside([spot], rings)
+  anywhere = laps_beside(Set.of(rings.flat_map(ring => ring)).keys(), rings)
+  numbers_of(rings).any(ring => {
+    straddles = numbers_of(rings).any(other => {
+      sides = Set.of(anywhere.map(laps => (laps[ring] != 0, laps[other] != 0)))
+      sides.has((true, true)) and sides.has((true, false)) and sides.has((false, true))
+    })
+
+    edges_of(rings[ring]).any(edge => holds(edge, spot))
+      and (straddles or here.any(laps => laps[ring] is not 0 | 1))
+  })
+}
+
+// How many times each ring goes around each place that's right beside one of some spots. A ring
+// that passes through itself may wind either way, so it's taken to wind as it does just above its
+// lowest edge at its least point.
+fn laps_beside(spots: [Spot], rings: [Ring]) -> List<List<Int>> {
   enlarged = rings.map(ring => ring.map(((x, y)) => (x * zoom, y * zoom)))
   directions = List.filled_by(rings.size, i => {
     least = rings[i].min() else panic("a ring that isn't flat has points")
@@ -47,9 +88,8 @@ fn is_misplaced_at(spot: Spot, rings: [Ring]) -> Bool {
     (windings.first_where(laps => laps != 0) else 0).sign()
   })
 
-  places_around(spot, rings).any(place => {
-    laps = List.filled_by(rings.size, i => winding(enlarged[i], place) * directions[i])
-    laps.any(count => count is not 0 | 1) or laps[1..].sum() > laps[0]
+  spots.flat_map(spot => places_around(spot, rings)).map(place => {
+    List.filled_by(rings.size, i => winding(enlarged[i], place) * directions[i])
   })
 }
 

@@ -96,6 +96,10 @@ pub fn winding(ring: [Spot], spot: Spot) -> Int {
 // Returns what's wrong with a mesh, or none if it's a triangulation of the polygon.
 pub fn flaw_in(mesh: Mesh, rings: [Ring]) -> Text? {
   spots = rings.flat_map(ring => ring)
+  flaw_in_indexes(mesh, spots) else flaw_in_filling(mesh.triangles, rings, spots)
+}
+
+pub fn flaw_in_indexes(mesh: Mesh, spots: [Spot]) -> Text? {
   if mesh.triangles.any(triangle => triangle.any(vertex => not 0 <= vertex < spots.size)) {
     return "a vertex is invented"
   }
@@ -104,13 +108,20 @@ pub fn flaw_in(mesh: Mesh, rings: [Ring]) -> Text? {
     return "a vertex isn't the first at its point"
   }
 
-  triangles = mesh.triangles.map(triangle => triangle.map(vertex => spots[vertex]))
+  if mesh.neighbors != neighbors_of(mesh.triangles) { return "the neighbors are wrong" }
+  none
+}
+
+// `spots` may include those of other polygons, which count as this one's where they touch it.
+pub fn flaw_in_filling(indexes: [[Int; 3]], rings: [Ring], spots: [Spot]) -> Text? {
+  triangles = indexes.map(triangle => triangle.map(vertex => spots[vertex]))
   if triangles.any(triangle => double_area(triangle) <= 0) { return "a triangle winds wrongly" }
 
   area = double_area(rings[0]).abs() - rings[1..].sum(hole => double_area(hole).abs())
   if triangles.sum(triangle => double_area(triangle)) != area { return "the areas differ" }
 
-  if Set.of(triangles.flat_map(triangle => triangle)) != Set.of(spots) {
+  own_spots = rings.flat_map(ring => pieces_of(ring, spots)).map(((start, _)) => start)
+  if Set.of(triangles.flat_map(triangle => triangle)) != Set.of(own_spots) {
     return "a point is left out"
   }
 
@@ -122,8 +133,10 @@ pub fn flaw_in(mesh: Mesh, rings: [Ring]) -> Text? {
     }
   }
 
-  if not has_outline(triangles, rings) { return "the triangles don't have the polygon's outline" }
-  if mesh.neighbors != neighbors_of(mesh.triangles) { return "the neighbors are wrong" }
+  if not has_outline(triangles, rings, spots) {
+    return "the triangles don't have the polygon's outline"
+  }
+
   none
 }
 
@@ -138,8 +151,7 @@ fn neighbors_of(triangles: [[Int; 3]]) -> List<[Int?; 3]> {
 
 // Whether the triangles' sides cancel in opposite pairs, leaving just the polygon's edges. The
 // number of triangles over any spot is then the number of times that those edges wind around it.
-fn has_outline(triangles: [Ring], rings: [Ring]) -> Bool {
-  spots = rings.flat_map(ring => ring)
+fn has_outline(triangles: [Ring], rings: [Ring], spots: [Spot]) -> Bool {
   var sides = triangles.flat_map(triangle => edges_of(triangle))
 
   // Add the edges backward, so that everything should cancel.

@@ -1,0 +1,96 @@
+import earclip { Part, Shape }
+import random
+import ./faults { is_true_of_shape }
+import ./loose { flaw_in_shape, is_shape }
+import ./plain { Ring, Segment, numbers_of }
+import ./polygons { GridSize, grow, grow_shape, scribble, square }
+
+fn shape_of(rings: [Ring]) -> Shape { earclip.triangulate_shape(rings, spot => spot) }
+
+// Returns what the package gets wrong about some rings, which may or may not make a shape.
+fn mistake_on(rings: [Ring]) -> Text? {
+  shape = shape_of(rings) catch problem {
+    if is_shape(rings) { return "{rings} is refused: {problem}" }
+    if not is_true_of_shape(problem, rings) { return "in {rings}, it's untrue that {problem}" }
+    return none
+  }
+
+  flaw_in_shape(shape, rings).map(flaw => "in {rings}, {flaw}")
+}
+
+test "random shapes are either filled or rightly refused" (seed: u32, grid: GridSize) {
+  set_time_limit(120s)
+  _ = grow_shape(seed, grid, 50, rings => { expect mistake_on(rings) is none })
+}
+
+test "loose rings with many faults are refused for one that they have" (seed: u32) {
+  set_time_limit(120s)
+  var rng = random.new(seed)
+  for _ in 0..100 { expect mistake_on(scribble(edit rng)) is none }
+}
+
+test "every ring of four vertices on a 3 by 3 grid is rightly judged beside a diamond in a square" {
+  set_time_limit(120s)
+  diamond: Ring = [(2, 0), (4, 2), (2, 4), (0, 2)]
+  for code in 0..9.pow(4) {
+    ring = List.filled_by(4, i => (2 * (code / 9.pow(i) % 3), 1 + code / 9.pow(i) / 3 % 3))
+    expect mistake_on([ring, diamond, square(-1, 5)]) is none
+  }
+}
+
+// The outline of each part, with what's filled on its left, or none if the rings are refused.
+fn outlines_of(rings: [Ring]) -> List<List<Segment>>? {
+  shape = shape_of(rings) catch _ { return none }
+  spots = rings.flat_map(ring => ring)
+  outlines = shape.parts.map(part => {
+    var sides = List<Segment>()
+    for triangle in part.start..part.end {
+      corners = shape.mesh.triangles[triangle].map(vertex => spots[vertex])
+      for side, neighbor in shape.mesh.neighbors[triangle] {
+        if neighbor is none { sides.push((corners[side], corners[(side + 1) % 3])) }
+      }
+    }
+
+    sides.sorted()
+  })
+
+  outlines.sorted()
+}
+
+test "reordering or reversing rings changes neither what's filled nor whether it's refused" (
+  seed: u32,
+  grid: GridSize,
+) {
+  set_time_limit(120s)
+  var rng = random.new(seed)
+  _ = grow_shape(seed, grid, 50, rings => {
+    var mixed = rings.map(ring => if rng.below(2) == 0 { ring.reversed() } else { ring })
+    rng.shuffle(edit mixed)
+    expect outlines_of(mixed) == outlines_of(rings)
+  })
+}
+
+test "a boundary and its holes give the very same mesh as one part" (seed: u32, grid: GridSize) {
+  set_time_limit(120s)
+  _ = grow(seed, grid, 80, rings => {
+    mesh = earclip.triangulate(rings[0], rings[1..], spot => spot) catch _ { return }
+    holes = numbers_of(rings)[1..]
+    part = Part { outer_ring: 0, holes, in_hole: none, start: 0, end: mesh.triangles.size }
+    expect shape_of(rings) == Shape { mesh, parts: [part] }
+  })
+}
+
+// Stretching a shape doesn't change which triangles fit it, so the small one can judge the mesh.
+test "a shape can be anywhere in the range of Int" (seed: u32, grid: GridSize) {
+  set_time_limit(120s)
+  rings = grow_shape(seed, grid, 30, _ => {})
+  coordinates = rings.flat_map(ring => ring.flat_map(((x, y)) => [x, y]))
+  low = coordinates.min() else panic("a shape has vertices")
+  high = coordinates.max() else panic("a shape has vertices")
+  scale = (i128(Int.max_value()) - Int.min_value()) / (high - low)
+  shape = earclip.triangulate_shape(rings, ((x, y)) => {
+    (Int(scale * (x - low) + Int.min_value()), Int(scale * (y - high) + Int.max_value()))
+  })
+
+  expect flaw_in_shape(shape, rings) is none
+}
