@@ -4,12 +4,15 @@ import ./nesting { Nesting }
 import ./rings
 import ./sweep
 import ../tests/plain { Ring, Segment, crosses, edges_of, flaw_in, is_within }
-import ../tests/polygons { GridSize, grow, specks }
+import ../tests/polygons { GridSize, grow, grow_shape, specks }
 
 fn tracing_of(polygon: [Ring]) -> sweep.Tracing {
-  points = polygon.flat_map(ring => ring.map(((x, y)) => Point { x, y }))
-  ring_list = rings.divide(points, polygon.map(ring => ring.size))
-  sweep.trace(points, ring_list, Nesting.of_polygon(polygon.size))
+  tracing_with(polygon, Nesting.of_polygon(polygon.size))
+}
+
+fn tracing_with(given: [Ring], nesting: Nesting) -> sweep.Tracing {
+  points = given.flat_map(ring => ring.map(((x, y)) => Point { x, y }))
+  sweep.trace(points, rings.divide(points, given.map(ring => ring.size)), nesting)
 }
 
 fn bridges_of(polygon: [Ring]) -> List<Segment> {
@@ -62,6 +65,23 @@ test "sight lines and short bridges can be mixed, when effort runs out" (
     build(edit outline, bridges)
     mesh = ears.clip(outline, bridges.size, ears.one_batch(outline)).mesh
     expect flaw_in(mesh, polygon) is none
+  }
+}
+
+test "in a shape, a bridge is clear and stays in its part, at any effort" (
+  seed: u32,
+  grid: GridSize,
+) {
+  set_time_limit(120s)
+  shape = grow_shape(seed, grid, 50, _ => {})
+  tracing = tracing_with(shape, Nesting.unknown(shape.size))
+  is_first = first_corners(tracing.outline)
+  sight_lines = tracing.sight_lines.filter(bridge => is_first[bridge.from])
+  part_of = tracing.outline.corners.map(corner => tracing.nesting.outer_ring(corner.ring))
+  for effort in List.filled_by(40, effort => effort) + [spare_effort] {
+    bridges = shorten(tracing.outline, sight_lines, effort)
+    expect are_clear(segments_of(bridges, tracing.outline), shape)
+    expect bridges.all(bridge => part_of[bridge.from] == part_of[bridge.to])
   }
 }
 

@@ -3,22 +3,27 @@ import ./bridges
 import ./nesting { Nesting }
 import ./rings
 import ./sweep
-import ../tests/plain { Ring }
-import ../tests/polygons { GridSize, Slivers, grow }
+import ../tests/plain { Ring, numbers_of }
+import ../tests/polygons { GridSize, Slivers, grow, grow_shape }
 import ../tests/replay { snips_best_ears }
 
 // The outline that clipping starts from, which runs over and back along each bridge.
 fn bridged_outline(polygon: [Ring]) -> Outline {
-  points = polygon.flat_map(ring => ring.map(((x, y)) => Point { x, y }))
-  ring_list = rings.divide(points, polygon.map(ring => ring.size))
-  var tracing = sweep.trace(points, ring_list, Nesting.of_polygon(polygon.size))
+  outline_with(polygon, Nesting.of_polygon(polygon.size))
+}
+
+fn outline_with(given: [Ring], nesting: Nesting) -> Outline {
+  points = given.flat_map(ring => ring.map(((x, y)) => Point { x, y }))
+  var tracing = sweep.trace(points, rings.divide(points, given.map(ring => ring.size)), nesting)
   bridges.build(edit tracing.outline, bridges.choose(tracing.outline, tracing.sight_lines))
   tracing.outline
 }
 
-fn loops_of(outline: Outline) -> List<Ring> {
+// The loops of the part that has these rings.
+fn loops_of(outline: Outline, part_rings: [Int]) -> List<Ring> {
   var loops = List<Ring>(), seen = Set<Int>()
   for first in 0..outline.corners.size {
+    if not part_rings.has(outline.corners[first].ring) { continue }
     var ring = Ring(), corner = first
     while not seen.has(corner) {
       seen.add(corner)
@@ -35,7 +40,8 @@ fn loops_of(outline: Outline) -> List<Ring> {
 
 fn takes_best_ears(polygon: [Ring]) -> Bool {
   mesh = earclip.triangulate(polygon[0], polygon[1..], spot => spot)
-  snips_best_ears(mesh, polygon.flat_map(ring => ring), loops_of(bridged_outline(polygon)))
+  loops = loops_of(bridged_outline(polygon), numbers_of(polygon))
+  snips_best_ears(mesh, polygon.flat_map(ring => ring), loops)
 }
 
 test "the best ear is taken first around holes, whether they're bridged or touch the boundary" {
@@ -50,6 +56,18 @@ test "the best ear is taken first around holes, whether they're bridged or touch
 test "the best ear is taken first in random polygons with holes" (seed: u32, grid: GridSize) {
   set_time_limit(120s)
   expect takes_best_ears(grow(seed, grid, 80, _ => {}))
+}
+
+test "the best ear is taken first within each part of a random shape" (seed: u32, grid: GridSize) {
+  set_time_limit(120s)
+  given = grow_shape(seed, grid, 50, _ => {})
+  shape = earclip.triangulate_shape(given, spot => spot)
+  outline = outline_with(given, Nesting.unknown(given.size))
+  for part in shape.parts {
+    piece = Mesh { triangles: shape.mesh.triangles[part.start..part.end], neighbors: [] }
+    loops = loops_of(outline, part.holes + [part.outer_ring])
+    expect snips_best_ears(piece, given.flat_map(ring => ring), loops)
+  }
 }
 
 test "a batch is used up before the next is begun, even if the next has better ears" {
