@@ -57,15 +57,12 @@ pub fn triangulate<Vertex>(
     rings.divides_as_joined(polygon, ring_list)
   }
 
-  var tracing = sweep.trace(points, ring_list, Nesting.of_polygon(ring_list.size)) catch fault {
+  tracing = sweep.trace(points, ring_list, Nesting.of_polygon(ring_list.size)) catch fault {
     fail fault.in_polygon()
   }
 
   if not audit.passes(tracing.outline, ring_list) { panic("the outline matches the polygon") }
-  chosen = bridges.choose(tracing.outline, tracing.sight_lines)
-  bridges.build(edit tracing.outline, chosen)
-  batches = ears.one_batch(tracing.outline)
-  ears.clip(take tracing.outline, chosen.size, batches).mesh
+  fill(tracing).mesh
 }
 
 // Triangulates what lies inside an odd number of rings, and says which triangles fill each part.
@@ -80,10 +77,22 @@ pub fn triangulate_shape<Vertex>(
 ) -> Shape fails ShapeProblem {
   points = read_points(loose_rings, position)
   ring_list = rings.divide(points, loose_rings.map(ring => ring.size))
-  var tracing = sweep.trace(points, ring_list, Nesting.unknown(ring_list.size))
+  tracing = sweep.trace(points, ring_list, Nesting.unknown(ring_list.size))
   if not audit.has_closed_loops(tracing.outline) { panic("the outline is made of closed loops") }
-  chosen = bridges.choose(tracing.outline, tracing.sight_lines)
+  fill(tracing)
+}
+
+fn fill(take tracing: sweep.Tracing) -> Shape {
+  proved require tracing.outline.is_linked() and tracing.outline.has_no_cuts()
+
+  chosen = bridges.choose(
+    tracing.outline,
+    tracing.sight_lines,
+    parts.corners_of_each(tracing.outline, tracing.nesting),
+  )
   bridges.build(edit tracing.outline, chosen)
+
+  // Bridges add corners, so the parts' lists are made again.
   batches = parts.corners_of_each(tracing.outline, tracing.nesting)
   clipping = ears.clip(take tracing.outline, chosen.size, batches)
   Shape { parts: parts.list(tracing.nesting, clipping.limits), mesh: clipping.mesh }

@@ -5,7 +5,7 @@ import earclip { Part, Shape }
 
 type Spot = (Int, Int)
 type Ring = List<Spot>
-type Layout = grid | checkerboard | frames | nested | nested_diamonds
+type Layout = grid | checkerboard | frames | nested | nested_diamonds | nested_wide
 
 // Some layouts pair their squares up, and the largest count takes about 2 GB.
 type SquareCount = Int where 2 <= it <= 1_000_000 and it % 2 == 0
@@ -24,6 +24,8 @@ fn Layout.rings(self, count: Int) -> List<Ring> {
     :frames => square(5 * (i / 2 % across), 5 * (i / 2 / across), 1 + i % 2)
     :nested => square(0, 0, i + 1)
     :nested_diamonds => square(0, 0, i + 1).map(((x, y)) => (x - y, x + y))
+    // These are too wide for a difference to fit in an Int, which takes slower arithmetic.
+    :nested_wide => square(0, 0, i + 1).map(((x, y)) => (x + x.sign() * (1 << 62), y))
   })
 }
 
@@ -40,11 +42,11 @@ fn Layout.parts(self, count: Int) -> List<Part> {
   })
 }
 
-fn double_area(ring: [Spot]) -> Int {
-  var total = 0
+fn double_area(ring: [Spot]) -> i128 {
+  var total = i128(0)
   for index, a in ring {
     b = ring[(index + 1) % ring.size]
-    total += a.0 * b.1 - a.1 * b.0
+    total += i128(a.0) * b.1 - i128(a.1) * b.0
   }
 
   total

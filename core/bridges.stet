@@ -8,22 +8,31 @@ import ./geometry { Point }
 import ./outline { Bridge, Outline }
 import ./survey { Survey }
 
-// How many sites the search for a short bridge may look at, beyond its hole's share of all the
-// corners, before it settles for the sight line. This keeps a maze of walls from taking quadratic
-// time, and never decides whether a polygon can be filled.
+// How many sites the search for a short bridge may look at, beyond its hole's share of the
+// part's corners, before it settles for the sight line. This keeps a maze of walls from taking
+// quadratic time, and never decides whether a polygon can be filled.
 const spare_effort = 1_000
 
 // Returns a bridge for each loop that's a hole, which is so if a sight line leaves its first
-// corner.
-pub fn choose(outline: Outline, sight_lines: [Bridge]) -> List<Bridge> {
+// corner. `parts` has the corners of each part, in ascending order.
+pub fn choose(outline: Outline, sight_lines: [Bridge], parts: [List<Int>]) -> List<Bridge> {
   is_first = first_corners(outline)
-  bridges = sight_lines.filter(bridge => is_first[bridge.from])
-  if bridges.is_empty() { return bridges }
-  shorten(outline, bridges, spare_effort + outline.corners.size / bridges.size)
+  needed = sight_lines.filter(bridge => is_first[bridge.from])
+  leaving = Map.of(needed, bridge => (bridge.from, bridge))
+  parts.flat_map(corners => {
+    bridges = corners.filter(corner => is_first[corner]).filter_map(corner => leaving.get(corner))
+    if bridges.is_empty() { return bridges }
+    shorten(outline, corners, bridges, spare_effort + corners.size / bridges.size)
+  })
 }
 
-fn shorten(outline: Outline, take bridges: List<Bridge>, effort: Int) -> List<Bridge> {
-  var survey = Survey.new(outline)
+fn shorten(
+  outline: Outline,
+  corners: [Int],
+  take bridges: List<Bridge>,
+  effort: Int,
+) -> List<Bridge> {
+  var survey = Survey.new(outline, corners)
   for edit bridge in bridges {
     if survey.nearest_landing(outline, bridge.from, effort) is some(corner) { bridge.to = corner }
     survey.record(outline, bridge)

@@ -1,6 +1,7 @@
 import random
 import ./ears
 import ./nesting { Nesting }
+import ./parts
 import ./rings
 import ./sweep
 import ../tests/plain { Ring, Segment, crosses, edges_of, flaw_in, is_within }
@@ -15,9 +16,27 @@ fn tracing_with(given: [Ring], nesting: Nesting) -> sweep.Tracing {
   sweep.trace(points, rings.divide(points, given.map(ring => ring.size)), nesting)
 }
 
+fn chosen_for(tracing: sweep.Tracing) -> List<Bridge> {
+  choose(
+    tracing.outline,
+    tracing.sight_lines,
+    parts.corners_of_each(tracing.outline, tracing.nesting),
+  )
+}
+
+// The bridges that are found with only so much effort for each.
+fn shortened(tracing: sweep.Tracing, effort: Int) -> List<Bridge> {
+  is_first = first_corners(tracing.outline)
+  parts.corners_of_each(tracing.outline, tracing.nesting).flat_map(corners => {
+    needed =
+      tracing.sight_lines.filter(bridge => is_first[bridge.from] and corners.has(bridge.from))
+    shorten(tracing.outline, corners, needed, effort)
+  })
+}
+
 fn bridges_of(polygon: [Ring]) -> List<Segment> {
   tracing = tracing_of(polygon)
-  segments_of(choose(tracing.outline, tracing.sight_lines), tracing.outline)
+  segments_of(chosen_for(tracing), tracing.outline)
 }
 
 fn segments_of(bridges: [Bridge], outline: Outline) -> List<Segment> {
@@ -55,15 +74,13 @@ test "sight lines and short bridges can be mixed, when effort runs out" (
   set_time_limit(120s)
   polygon = grow(seed, grid, 80, _ => {})
   tracing = tracing_of(polygon)
-  is_first = first_corners(tracing.outline)
-  sight_lines = tracing.sight_lines.filter(bridge => is_first[bridge.from])
   for effort in 0..40 {
-    bridges = shorten(tracing.outline, sight_lines, effort)
+    bridges = shortened(tracing, effort)
     expect are_clear(segments_of(bridges, tracing.outline), polygon)
 
     var outline = copy tracing.outline
     build(edit outline, bridges)
-    mesh = ears.clip(outline, bridges.size, ears.one_batch(outline)).mesh
+    mesh = ears.clip(outline, bridges.size, parts.corners_of_each(outline, tracing.nesting)).mesh
     expect flaw_in(mesh, polygon) is none
   }
 }
@@ -75,11 +92,9 @@ test "in a shape, a bridge is clear and stays in its part, at any effort" (
   set_time_limit(120s)
   shape = grow_shape(seed, grid, 50, _ => {})
   tracing = tracing_with(shape, Nesting.unknown(shape.size))
-  is_first = first_corners(tracing.outline)
-  sight_lines = tracing.sight_lines.filter(bridge => is_first[bridge.from])
   part_of = tracing.outline.corners.map(corner => tracing.nesting.outer_ring(corner.ring))
   for effort in List.filled_by(40, effort => effort) + [spare_effort] {
-    bridges = shorten(tracing.outline, sight_lines, effort)
+    bridges = shortened(tracing, effort)
     expect are_clear(segments_of(bridges, tracing.outline), shape)
     expect bridges.all(bridge => part_of[bridge.from] == part_of[bridge.to])
   }
@@ -92,7 +107,7 @@ test "bridges don't cross when holes are too far off to tell which vertex is nea
   var rng = random.new(seed)
   for _ in 0..100 {
     tracing = tracing_of(specks(edit rng))
-    ends = choose(tracing.outline, tracing.sight_lines).map(bridge => {
+    ends = chosen_for(tracing).map(bridge => {
       (tracing.outline.point(bridge.from), tracing.outline.point(bridge.to))
     })
 

@@ -82,10 +82,6 @@ pub fn clip(take outline: Outline, bridge_count: Size, batches: [List<Int>]) -> 
   Clipping { mesh: (take clipper.builder).finish(), limits }
 }
 
-pub fn one_batch(outline: Outline) -> List<List<Int>> {
-  [List.filled_by(outline.corners.size, corner => corner)]
-}
-
 fn is_better(a: Candidate, b: Candidate) -> Bool { a.score > b.score }
 
 fn Clipper.new(take outline: Outline, bridge_count: Size) -> Clipper {

@@ -1,6 +1,7 @@
 import earclip
 import ./bridges
 import ./nesting { Nesting }
+import ./parts
 import ./rings
 import ./sweep
 import ../tests/plain { Ring, numbers_of }
@@ -15,7 +16,8 @@ fn bridged_outline(polygon: [Ring]) -> Outline {
 fn outline_with(given: [Ring], nesting: Nesting) -> Outline {
   points = given.flat_map(ring => ring.map(((x, y)) => Point { x, y }))
   var tracing = sweep.trace(points, rings.divide(points, given.map(ring => ring.size)), nesting)
-  bridges.build(edit tracing.outline, bridges.choose(tracing.outline, tracing.sight_lines))
+  corners = parts.corners_of_each(tracing.outline, tracing.nesting)
+  bridges.build(edit tracing.outline, bridges.choose(tracing.outline, tracing.sight_lines, corners))
   tracing.outline
 }
 

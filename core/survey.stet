@@ -10,11 +10,12 @@ import ./outline { Bridge, Outline }
 data Site { corner: Int, point: Point, edge_end: Point, bridge_end: Point? = none }
 
 // Both trees are over `sites`. One has boxes around their points, and the other around their edges
-// and bridges. `site_of` has the index of each corner's site.
-pub type Survey { sites: List<Site>, site_of: List<Int>, points: BoxTree, walls: BoxTree }
+// and bridges. `by_corner` has the indexes of the sites, in the order of their corners.
+pub type Survey { sites: List<Site>, by_corner: List<Int>, points: BoxTree, walls: BoxTree }
 
-pub fn Survey.new(outline: Outline) -> Survey {
-  var sites = List.filled_by(outline.corners.size, corner => {
+// Surveys the corners of one part. No other part can be in a bridge's way, unless this one is too.
+pub fn Survey.new(outline: Outline, corners: [Int]) -> Survey {
+  var sites = corners.map(corner => {
     Site {
       corner,
       point: outline.point(corner),
@@ -24,12 +25,12 @@ pub fn Survey.new(outline: Outline) -> Survey {
 
   // The search for the nearest site spreads evenly in all directions.
   box_tree.arrange(edit sites, site => site.point, _ => Extent { width: 1.0, height: 1.0 })
-  var site_of = List.filled(sites.size, 0)
-  for index, site in sites { site_of[site.corner] = index }
+  var by_corner = List.filled_by(sites.size, index => index)
+  by_corner.sort_by_int(index => sites[index].corner)
 
   points = BoxTree.new(sites, site => Bounds.of(site.point))
   walls = BoxTree.new(sites, site => Bounds.of(site.point).including(site.edge_end))
-  Survey { sites, site_of, points, walls }
+  Survey { sites, by_corner, points, walls }
 }
 
 // Returns the nearest earlier corner that a hole's first corner can see, or none if that can't be
@@ -67,7 +68,7 @@ fn Site.blocks(self, from: Point, to: Point) -> Bool {
 
 // Keeps later bridges from crossing this one.
 pub fn Survey.record(edit self, outline: Outline, bridge: Bridge) {
-  index = @site_of[bridge.from]
+  index = @by_corner[@by_corner.partition_point(site => @sites[site].corner < bridge.from)]
   end = outline.point(bridge.to)
   @sites[index].bridge_end = end
   @walls.stretch(index, end)

@@ -17,7 +17,7 @@ test "bridges that land on one corner all stay in the way of later ones" {
   holes = [at(20, -9), at(21, -9), at(21, -8), at(30, 9), at(31, 9), at(31, 8)]
   points = boundary[..] + holes
   traced = sweep.trace(points, rings.divide(points, [3, 3, 3]), Nesting.of_polygon(3)).outline
-  var survey = Survey.new(traced), effort = 1_000
+  var survey = Survey.new(traced, List.filled_by(9, corner => corner)), effort = 1_000
   (from, to) = (at(10, 0), at(10, each(-8, 8)))
   expect survey.is_clear(from, to, edit effort)
 

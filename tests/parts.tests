@@ -70,6 +70,12 @@ test "squares may nest deeply" {
   })
 }
 
+test "a part is cut as it would be alone, however many others are around it" {
+  rings = List.filled_by(1_000, i => square(-i - 1, i + 1))
+  alone = shape_of(rings[..2]).mesh.triangles
+  expect shape_of(rings).mesh.triangles[..8] == alone
+}
+
 test "no rings give no triangles and no parts" {
   shape = shape_of([])
   expect shape.mesh.triangles.is_empty() and shape.mesh.neighbors.is_empty()
