@@ -58,7 +58,7 @@ pub fn clip(take outline: Outline, bridge_count: Size, batches: [List<Int>]) -> 
     invariant clipper.area() == whole.area()
     invariant adds_only_cuts(clipper.edges(), whole.edges())
 
-    for corner in batch { clipper.queue(corner) }
+    clipper.begin(batch)
     while clipper.candidates.pop(is_better) is some(candidate) {
       invariant clipper.is_consistent() and clipper.outline.points == whole.points
       invariant clipper.area() == whole.area()
@@ -89,7 +89,7 @@ fn Clipper.new(take outline: Outline, bridge_count: Size) -> Clipper {
   claim result.builder.mesh.triangles.is_empty()
 
   size = outline.corners.size
-  obstacles = find_obstacles(outline)
+  obstacles = List<Point>()
   Clipper {
     obstacle_tree: BoxTree.new(obstacles, point => Bounds.of(point)),
     obstacles,
@@ -100,12 +100,19 @@ fn Clipper.new(take outline: Outline, bridge_count: Size) -> Clipper {
   }
 }
 
+// A loop's ears can only be spoiled by its own corners, so other batches are no obstacle.
+fn Clipper.begin(edit self, batch: [Int]) {
+  @obstacles = find_obstacles(@outline, batch)
+  @obstacle_tree = BoxTree.new(@obstacles, point => Bounds.of(point))
+  for corner in batch { @queue(corner) }
+}
+
 // If a corner's triangle holds any other points, those farthest from the cut include a reflex
 // corner, unless they're a straight run along the cut, which is_ear looks for itself. Snipping only
 // narrows corners, so the points that aren't reflex at the start never have to be searched.
-fn find_obstacles(outline: Outline) -> List<Point> {
+fn find_obstacles(outline: Outline, corners: [Int]) -> List<Point> {
   var obstacles = List<(Point, Extent)>()
-  for corner in 0..outline.corners.size {
+  for corner in corners {
     if outline.turn_at(corner) != :right { continue }
     (a, b, c) = outline.triangle_at(corner)
     obstacles.push((b, Bounds.of_triangle(a, b, c).extent()))

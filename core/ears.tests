@@ -82,7 +82,8 @@ test "a batch is used up before the next is begun, even if the next has better e
 
 // How many obstacles are looked at to find that a triangle is an ear, on average.
 fn tries_per_triangle(polygon: [Ring]) -> Int {
-  clipper = Clipper.new(bridged_outline(polygon), 0)
+  var clipper = Clipper.new(bridged_outline(polygon), 0)
+  clipper.begin(List.filled_by(clipper.outline.corners.size, corner => corner))
   points = clipper.outline.points
   mesh = earclip.triangulate(polygon[0], polygon[1..], spot => spot)
   var tries = 0
