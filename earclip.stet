@@ -49,6 +49,7 @@ pub fn triangulate<Vertex>(
   claim if succeeds { mesh.is_open_only_along(result, numbered, polygon) }
 
   points = read_points(holes, position, boundary.map(vertex => point_at(position(vertex))))
+  prove points == numbered
   ring_list = rings.divide(points, [boundary.size] + holes.map(hole => hole.size)) catch fault {
     fail fault.in_polygon()
   }
@@ -62,6 +63,7 @@ pub fn triangulate<Vertex>(
   }
 
   if not audit.passes(tracing.outline, ring_list) { panic("the outline matches the polygon") }
+  prove tracing.outline.area() == area.of_polygon(polygon)
   fill(tracing).mesh
 }
 
@@ -75,15 +77,43 @@ pub fn triangulate_shape<Vertex>(
   loose_rings: [List<Vertex>],
   position: fn(Vertex) -> (Int, Int),
 ) -> Shape fails ShapeProblem {
+  spec given = points_of(loose_rings, position)
+  spec numbered = given.flat_map(ring => ring)
+
+  // No vertex is invented, and every triangle winds the same way.
+  claim if succeeds { mesh.winds_counterclockwise(result.mesh, numbered) }
+
+  // The areas of each part's triangles add up exactly to its outer ring's, less its holes'.
+  claim if succeeds {
+    every part in result.parts { parts.has_exact_area(part, result.mesh, numbered, given) }
+  }
+
+  // Triangles that the table calls neighbors do share an edge.
+  claim if succeeds { mesh.neighbors_share_sides(result.mesh) }
+
+  // A side has a neighbor, unless it's on a ring.
+  claim if succeeds { mesh.is_open_only_along(result.mesh, numbered, given) }
+
   points = read_points(loose_rings, position)
   ring_list = rings.divide(points, loose_rings.map(ring => ring.size))
+  prove rings.polygon_in(points, ring_list) == given by {
+    rings.divides_as_joined(given, ring_list)
+  }
+
   tracing = sweep.trace(points, ring_list, Nesting.unknown(ring_list.size))
   if not audit.has_closed_loops(tracing.outline) { panic("the outline is made of closed loops") }
-  fill(tracing)
+  shape = fill(tracing)
+  if not audit.parts_pass(shape, points, ring_list) { panic("each part matches its rings") }
+  shape
 }
 
 fn fill(take tracing: sweep.Tracing) -> Shape {
   proved require tracing.outline.is_linked() and tracing.outline.has_no_cuts()
+  spec whole = old tracing.outline
+  claim mesh.winds_counterclockwise(result.mesh, whole.points)
+  claim mesh.total_area(result.mesh, whole.points) == whole.area()
+  claim mesh.neighbors_share_sides(result.mesh)
+  claim mesh.is_open_only_at(result.mesh, whole.edges())
 
   chosen = bridges.choose(
     tracing.outline,

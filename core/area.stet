@@ -17,6 +17,12 @@ pub spec fn of_polygon(polygon: [List<Point>]) -> Int {
   of_ring(boundary).abs() - polygon[1..].sum(hole => of_ring(hole).abs())
 }
 
+// The area inside one of some rings, however it winds.
+pub spec fn of_numbered(rings: [List<Point>], number: Int) -> Int {
+  ring = rings.get(number) else return 0
+  of_ring(ring).abs()
+}
+
 // A running total of edges. It only takes the slow way when an i128 would overflow.
 pub type Tally { recent: i128, earlier: big.Integer }
 

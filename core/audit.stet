@@ -4,7 +4,9 @@
 import big
 import ./area { Tally }
 import ./geometry { Point }
+import ./mesh { triangle_area }
 import ./outline { Outline }
+import ./parts { Part, Shape, has_exact_area }
 import ./rings { Ring, polygon_in }
 
 // Whether an outline is made of closed loops that enclose just as much as the rings do.
@@ -55,4 +57,56 @@ fn polygon_area(points: [Point], rings: [Ring]) -> big.Integer {
   }
 
   total
+}
+
+// Whether each part's triangles have just as much area as its rings enclose.
+pub fn parts_pass(shape: Shape, points: [Point], rings: [Ring]) -> Bool {
+  spec polygon = polygon_in(points, rings)
+  claim result == every part in shape.parts { has_exact_area(part, shape.mesh, points, polygon) }
+
+  for part in shape.parts {
+    filled = triangles_area(shape.mesh.triangles[part.start..part.end], points)
+    if filled.compare(part_area(part, points, rings)) != 0 { return false }
+  }
+
+  true
+}
+
+fn triangles_area(triangles: [[Int; 3]], points: [Point]) -> big.Integer {
+  claim result.value() == triangles.sum(triangle => triangle_area(triangle, points))
+
+  var tally = Tally.new()
+  for index, [a, b, c] in triangles {
+    invariant tally.value() == triangles[..index].sum(triangle => triangle_area(triangle, points))
+
+    tally.add_edge(points[a], points[b])
+    tally.add_edge(points[b], points[c])
+    tally.add_edge(points[c], points[a])
+  }
+
+  tally.total()
+}
+
+fn part_area(part: Part, points: [Point], rings: [Ring]) -> big.Integer {
+  spec polygon = polygon_in(points, rings)
+  claim result.value()
+    == area.of_numbered(polygon, part.outer_ring)
+      - part.holes.sum(hole => area.of_numbered(polygon, hole))
+
+  var total = ring_area(part.outer_ring, points, rings)
+  for index, hole in part.holes {
+    invariant total.value()
+      == area.of_numbered(polygon, part.outer_ring)
+        - part.holes[..index].sum(earlier => area.of_numbered(polygon, earlier))
+
+    total = total.sub(ring_area(hole, points, rings))
+  }
+
+  total
+}
+
+fn ring_area(number: Int, points: [Point], rings: [Ring]) -> big.Integer {
+  claim result.value() == area.of_numbered(polygon_in(points, rings), number)
+
+  area.inside(points[rings[number].start..rings[number].end])
 }

@@ -1,6 +1,8 @@
 // Sorts the rings of a shape, and the corners of its outline, into parts.
 
-import ./mesh { Mesh }
+import ./area
+import ./geometry { Point }
+import ./mesh { Mesh, triangle_area }
 import ./nesting { Nesting }
 import ./outline { Outline }
 
@@ -20,6 +22,14 @@ pub data Part {
   // The part is filled by mesh.triangles[start..end]. Each part starts where the one before ends.
   start: Int,
   end: Int,
+}
+
+// Whether the areas of a part's triangles add up to its outer ring's, less its holes'.
+pub spec fn has_exact_area(part: Part, mesh: Mesh, points: [Point], rings: [List<Point>]) -> Bool {
+  0 <= part.start <= part.end <= mesh.triangles.size
+    and mesh.triangles[part.start..part.end].sum(triangle => triangle_area(triangle, points))
+      == area.of_numbered(rings, part.outer_ring)
+        - part.holes.sum(hole => area.of_numbered(rings, hole))
 }
 
 // Lists the corners of each part, in ascending order.
