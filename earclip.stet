@@ -83,6 +83,10 @@ pub fn triangulate_shape<Vertex>(
   // No vertex is invented, and every triangle winds the same way.
   claim if succeeds { mesh.winds_counterclockwise(result.mesh, numbered) }
 
+  // Every ring is in a part, and the parts' ranges follow one another through the whole mesh.
+  claim if succeeds { parts.have_every_ring(result.parts, loose_rings.size) }
+  claim if succeeds { parts.ranges_follow(result) }
+
   // The areas of each part's triangles add up exactly to its outer ring's, less its holes'.
   claim if succeeds {
     every part in result.parts { parts.has_exact_area(part, result.mesh, numbered, given) }
@@ -114,6 +118,8 @@ fn fill(take tracing: sweep.Tracing) -> Shape {
   claim mesh.total_area(result.mesh, whole.points) == whole.area()
   claim mesh.neighbors_share_sides(result.mesh)
   claim mesh.is_open_only_at(result.mesh, whole.edges())
+  claim parts.have_every_ring(result.parts, (old tracing.nesting).ring_count())
+  claim parts.ranges_follow(result)
 
   chosen = bridges.choose(
     tracing.outline,

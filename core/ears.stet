@@ -51,9 +51,13 @@ pub fn clip(take outline: Outline, bridge_count: Size, batches: [List<Int>]) -> 
   claim total_area(result.mesh, whole.points) == whole.area()
   claim neighbors_share_sides(result.mesh)
   claim is_open_only_at(result.mesh, whole.edges())
+  claim result.limits.size == batches.size + 1 and result.limits[0] == 0
+  claim result.limits[batches.size] == result.mesh.triangles.size
 
   var clipper = Clipper.new(outline, bridge_count), limits: List<Int> = [0]
-  for batch in batches {
+  for number, batch in batches {
+    invariant limits.size == number + 1 and limits[0] == 0
+    invariant limits[number] == clipper.builder.mesh.triangles.size
     invariant clipper.is_consistent() and clipper.outline.points == whole.points
     invariant clipper.area() == whole.area()
     invariant adds_only_cuts(clipper.edges(), whole.edges())

@@ -7,6 +7,15 @@ data Place { parent: Int?, is_hole: Bool }
 
 // A ring's place is none until it's known.
 pub type Nesting { places: List<Place?> }
+  // A hole lies directly in an outer ring.
+  claim every entry in @places {
+    if entry is some(place) and place.is_hole {
+      place.parent is some(parent)
+        and 0 <= parent < @places.size
+        and @places[parent] is some(around)
+        and not around.is_hole
+    }
+  }
 
 // Loose rings, which the sweep places as it meets them.
 pub fn Nesting.unknown(ring_count: Size) -> Nesting {
@@ -37,11 +46,26 @@ pub fn Nesting.is_hole(self, ring: Int) -> Bool { @place_of(ring).is_hole }
 
 // The outer ring of the part that a ring belongs to.
 pub fn Nesting.outer_ring(self, ring: Int) -> Int {
+  claim @has_outer_ring(result)
+
   if @is_hole(ring) { @parent(ring) else panic("a hole is inside a ring") } else { ring }
 }
 
+pub spec fn Nesting.has_outer_ring(self, ring: Int) -> Bool {
+  0 <= ring < @places.size and @places[ring] is some(place) and not place.is_hole
+}
+
 pub fn Nesting.outer_rings(self) -> List<Int> {
-  List.filled_by(@ring_count(), ring => ring).filter(ring => not @is_hole(ring))
+  claim every ring in 0..@ring_count() {
+    if @has_outer_ring(ring) { result.has(ring) }
+  }
+
+  var outer_rings = List<Int>()
+  for ring in 0..@ring_count() {
+    if not @is_hole(ring) { outer_rings.push(ring) }
+  }
+
+  outer_rings
 }
 
 fn Nesting.place_of(self, ring: Int) -> Place {

@@ -32,8 +32,25 @@ pub spec fn has_exact_area(part: Part, mesh: Mesh, points: [Point], rings: [List
         - part.holes.sum(hole => area.of_numbered(rings, hole))
 }
 
+// Whether the parts' ranges follow one another, from the first triangle to the last.
+pub spec fn ranges_follow(shape: Shape) -> Bool {
+  (shape.parts.last()?.end else 0) == shape.mesh.triangles.size
+    and every number, part in shape.parts {
+      part.start == if number == 0 { 0 } else { shape.parts[number - 1].end }
+    }
+}
+
+// Whether every ring is the outer ring of some part, or one of its holes.
+pub spec fn have_every_ring(parts: [Part], ring_count: Int) -> Bool {
+  every ring in 0..ring_count {
+    any part in parts { part.outer_ring == ring or part.holes.has(ring) }
+  }
+}
+
 // Lists the corners of each part, in ascending order.
 pub fn corners_of_each(outline: Outline, nesting: Nesting) -> List<List<Int>> {
+  claim result.size == nesting.outer_rings().size
+
   var corners = List.filled(nesting.ring_count(), List<Int>())
   for index, corner in outline.corners { corners[nesting.outer_ring(corner.ring)].push(index) }
 
@@ -42,16 +59,37 @@ pub fn corners_of_each(outline: Outline, nesting: Nesting) -> List<List<Int>> {
 
 // Part p gets the triangles from `limits[p]` up to `limits[p + 1]`.
 pub fn list(nesting: Nesting, limits: [Int]) -> List<Part> {
+  claim have_every_ring(result, nesting.ring_count())
+  claim result.size == nesting.outer_rings().size
+  claim every number, part in result {
+    part.start == limits[number] and part.end == limits[number + 1]
+  }
+
   var holes = List.filled(nesting.ring_count(), List<Int>())
   for ring in 0..nesting.ring_count() {
+    invariant holes.size == nesting.ring_count()
+    invariant every earlier in 0..ring {
+      nesting.has_outer_ring(earlier)
+        or any outer, inside in holes { nesting.has_outer_ring(outer) and inside.has(earlier) }
+    }
+
     if nesting.is_hole(ring) { holes[nesting.outer_ring(ring)].push(ring) }
   }
 
   var parts = List<Part>()
-  for number, ring in nesting.outer_rings() {
+  outer_rings = nesting.outer_rings()
+  for number, ring in outer_rings {
+    invariant parts.size == number
+    invariant every index, part in parts {
+      part.outer_ring == outer_rings[index]
+        and part.holes == holes[part.outer_ring]
+        and part.start == limits[index]
+        and part.end == limits[index + 1]
+    }
+
     parts.push(Part {
       outer_ring: ring,
-      holes: replace(edit holes[ring], []),
+      holes: holes[ring],
       in_hole: nesting.parent(ring),
       start: limits[number],
       end: limits[number + 1],

@@ -50,6 +50,7 @@ pub fn trace(take points: List<Point>, rings: [Ring], take nesting: Nesting) -> 
   proved require every ring in rings { 0 <= ring.start <= ring.end <= points.size }
   claim if succeeds { result.outline.points == old points }
   claim if succeeds { result.outline.has_no_cuts() }
+  claim if succeeds { result.nesting.ring_count() == (old nesting).ring_count() }
   claim if succeeds { result.outline.follows(polygon_in(old points, rings)) }
 
   vertices = in_sweep_order(points, rings)
