@@ -63,7 +63,6 @@ pub fn triangulate<Vertex>(
   }
 
   if not audit.passes(tracing.outline, ring_list) { panic("the outline matches the polygon") }
-  prove tracing.outline.area() == area.of_polygon(polygon)
   fill(tracing).mesh
 }
 

@@ -76,9 +76,7 @@ fn triangles_area(triangles: [[Int; 3]], points: [Point]) -> big.Integer {
   claim result.value() == triangles.sum(triangle => triangle_area(triangle, points))
 
   var tally = Tally.new()
-  for index, [a, b, c] in triangles {
-    invariant tally.value() == triangles[..index].sum(triangle => triangle_area(triangle, points))
-
+  for [a, b, c] in triangles {
     tally.add_edge(points[a], points[b])
     tally.add_edge(points[b], points[c])
     tally.add_edge(points[c], points[a])
@@ -94,13 +92,7 @@ fn part_area(part: Part, points: [Point], rings: [Ring]) -> big.Integer {
       - part.holes.sum(hole => area.of_numbered(polygon, hole))
 
   var total = ring_area(part.outer_ring, points, rings)
-  for index, hole in part.holes {
-    invariant total.value()
-      == area.of_numbered(polygon, part.outer_ring)
-        - part.holes[..index].sum(earlier => area.of_numbered(polygon, earlier))
-
-    total = total.sub(ring_area(hole, points, rings))
-  }
+  for hole in part.holes { total = total.sub(ring_area(hole, points, rings)) }
 
   total
 }

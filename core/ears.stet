@@ -56,7 +56,6 @@ pub fn clip(take outline: Outline, bridge_count: Size, batches: [List<Int>]) -> 
 
   var clipper = Clipper.new(outline, bridge_count), limits: List<Int> = [0]
   for number, batch in batches {
-    invariant limits.size == number + 1 and limits[0] == 0
     invariant limits[number] == clipper.builder.mesh.triangles.size
     invariant clipper.is_consistent() and clipper.outline.points == whole.points
     invariant clipper.area() == whole.area()

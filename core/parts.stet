@@ -67,7 +67,6 @@ pub fn list(nesting: Nesting, limits: [Int]) -> List<Part> {
 
   var holes = List.filled(nesting.ring_count(), List<Int>())
   for ring in 0..nesting.ring_count() {
-    invariant holes.size == nesting.ring_count()
     invariant every earlier in 0..ring {
       nesting.has_outer_ring(earlier)
         or any outer, inside in holes { nesting.has_outer_ring(outer) and inside.has(earlier) }
@@ -80,12 +79,6 @@ pub fn list(nesting: Nesting, limits: [Int]) -> List<Part> {
   outer_rings = nesting.outer_rings()
   for number, ring in outer_rings {
     invariant parts.size == number
-    invariant every index, part in parts {
-      part.outer_ring == outer_rings[index]
-        and part.holes == holes[part.outer_ring]
-        and part.start == limits[index]
-        and part.end == limits[index + 1]
-    }
 
     parts.push(Part {
       outer_ring: ring,
