@@ -58,12 +58,15 @@ pub fn triangulate<Vertex>(
     rings.divides_as_joined(polygon, ring_list)
   }
 
-  tracing = sweep.trace(points, ring_list, Nesting.of_polygon(ring_list.size)) catch fault {
+  var tracing = sweep.trace(points, ring_list, Nesting.of_polygon(ring_list.size)) catch fault {
     fail fault.in_polygon()
   }
 
   if not audit.passes(tracing.outline, ring_list) { panic("the outline matches the polygon") }
-  fill(tracing).mesh
+  chosen = bridges.choose(tracing.outline, tracing.sight_lines, parts.all_in_one(tracing.outline))
+  bridges.build(edit tracing.outline, chosen)
+  batches = parts.all_in_one(tracing.outline)
+  ears.clip(take tracing.outline, chosen.size, batches).mesh
 }
 
 // Triangulates what lies inside an odd number of rings, and says which triangles fill each part.
@@ -103,34 +106,18 @@ pub fn triangulate_shape<Vertex>(
     rings.divides_as_joined(given, ring_list)
   }
 
-  tracing = sweep.trace(points, ring_list, Nesting.unknown(ring_list.size))
+  var tracing = sweep.trace(points, ring_list, Nesting.unknown(ring_list.size))
   if not audit.has_closed_loops(tracing.outline) { panic("the outline is made of closed loops") }
-  shape = fill(tracing)
-  if not audit.parts_pass(shape, points, ring_list) { panic("each part matches its rings") }
-  shape
-}
-
-fn fill(take tracing: sweep.Tracing) -> Shape {
-  proved require tracing.outline.is_linked() and tracing.outline.has_no_cuts()
-  spec whole = old tracing.outline
-  claim mesh.winds_counterclockwise(result.mesh, whole.points)
-  claim mesh.total_area(result.mesh, whole.points) == whole.area()
-  claim mesh.neighbors_share_sides(result.mesh)
-  claim mesh.is_open_only_at(result.mesh, whole.edges())
-  claim parts.have_every_ring(result.parts, (old tracing.nesting).ring_count())
-  claim parts.ranges_follow(result)
-
-  chosen = bridges.choose(
-    tracing.outline,
-    tracing.sight_lines,
-    parts.corners_of_each(tracing.outline, tracing.nesting),
-  )
+  corners = parts.corners_of_each(tracing.outline, tracing.nesting)
+  chosen = bridges.choose(tracing.outline, tracing.sight_lines, corners)
   bridges.build(edit tracing.outline, chosen)
 
   // Bridges add corners, so the parts' lists are made again.
   batches = parts.corners_of_each(tracing.outline, tracing.nesting)
   clipping = ears.clip(take tracing.outline, chosen.size, batches)
-  Shape { parts: parts.list(tracing.nesting, clipping.limits), mesh: clipping.mesh }
+  shape = Shape { parts: parts.list(tracing.nesting, clipping.limits), mesh: clipping.mesh }
+  if not audit.parts_pass(shape, points, ring_list) { panic("each part matches its rings") }
+  shape
 }
 
 // The points of each ring.

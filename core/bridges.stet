@@ -18,12 +18,19 @@ const spare_effort = 1_000
 pub fn choose(outline: Outline, sight_lines: [Bridge], parts: [List<Int>]) -> List<Bridge> {
   is_first = first_corners(outline)
   needed = sight_lines.filter(bridge => is_first[bridge.from])
-  leaving = Map.of(needed, bridge => (bridge.from, bridge))
+  if needed.is_empty() { return needed }
   parts.flat_map(corners => {
-    bridges = corners.filter(corner => is_first[corner]).filter_map(corner => leaving.get(corner))
+    bridges =
+      corners.filter_map(corner => if is_first[corner] { leaving(corner, needed) } else { none })
     if bridges.is_empty() { return bridges }
     shorten(outline, corners, bridges, spare_effort + corners.size / bridges.size)
   })
+}
+
+// The sight lines have to be in the order of the corners that they leave.
+fn leaving(corner: Int, sight_lines: [Bridge]) -> Bridge? {
+  found = try sight_lines.get(sight_lines.partition_point(line => line.from < corner))
+  if found.from == corner { found } else { none }
 }
 
 fn shorten(

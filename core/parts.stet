@@ -57,6 +57,11 @@ pub fn corners_of_each(outline: Outline, nesting: Nesting) -> List<List<Int>> {
   nesting.outer_rings().map(ring => replace(edit corners[ring], []))
 }
 
+// The same for a polygon, which is known to be one part.
+pub fn all_in_one(outline: Outline) -> List<List<Int>> {
+  [List.filled_by(outline.corners.size, corner => corner)]
+}
+
 // Part p gets the triangles from `limits[p]` up to `limits[p + 1]`.
 pub fn list(nesting: Nesting, limits: [Int]) -> List<Part> {
   claim have_every_ring(result, nesting.ring_count())
