@@ -43,6 +43,19 @@ test "vertices needn't be plain or copyable, and reading a position may change s
   expect mesh.triangles.size == 1 and labels == ["gate", "well", "barn"]
 }
 
+test "loose rings can have such vertices too, and each position is read once, in order" {
+  var stations = List<Station>(), labels = List<Text>()
+  stations.push(Station { east: 0.0, north: 0.0, label: "gate" })
+  stations.push(Station { east: 9.0, north: 0.0, label: "well" })
+  stations.push(Station { east: 0.0, north: 9.0, label: "barn" })
+  shape = earclip.triangulate_shape([stations], station => {
+    labels.push(station.label)
+    (station.east.to_int_clamped(0, 9), station.north.to_int_clamped(0, 9))
+  })
+
+  expect shape.mesh.triangles.size == 1 and labels == ["gate", "well", "barn"]
+}
+
 test "concave shapes and straight runs are filled, using every vertex" {
   ring = each(comb, notch_on_diagonal, runs_on_every_side, thin_fan)
   mesh = mesh_of(ring)
