@@ -1,7 +1,8 @@
 # earclip
 Cuts a polygon with holes into triangles that index your own vertices, and tells you which triangles
 share an edge. It joins each hole to the boundary by a bridge, and then snips off ears, always taking
-the one whose smallest angle is largest.
+the one whose smallest angle is largest. It can also fill a whole shape from loose rings, such as a
+glyph or a map, and work out which of them are holes.
 
 Add it to a program with `stet add PATH/TO/earclip shapes/earclip`, and call `triangulate`:
 
@@ -33,9 +34,39 @@ where it points down. `mesh.neighbors[t][s]` is the triangle across the side tha
 demo/main.stet prints a triangulated fish as SVG:
 `stet build demo/main.stet -o tmp/demo && tmp/demo > tmp/fish.svg`.
 
+## Loose rings
+`triangulate_shape` takes one list of rings, in any order, and fills what lies inside an odd number of
+them. A ring that's inside an even number of others is an outer ring. Any other is a hole of the ring
+directly around it. An outer ring, less its holes, is a *part*.
+
+```stet
+import shapes/earclip
+
+fn square(low: Int, high: Int) -> List<(Int, Int)> {
+  [(low, low), (high, low), (high, high), (low, high)]
+}
+
+fn main() {
+  // An island, its lake and the shore. Indexes count through the rings as they're given.
+  shape = earclip.triangulate_shape([square(4, 6), square(2, 8), square(0, 10)], spot => spot)
+  for part in shape.parts {
+    triangles = shape.mesh.triangles[part.start..part.end]
+    Console.print("ring {part.outer_ring}, less {part.holes}, has {triangles.size} triangles")
+    if part.in_hole is some(lake) { Console.print("  and is an island in ring {lake}") }
+  }
+}
+```
+
+Rings are named by their index in your list. The parts are in the order of their outer rings, each
+part's holes are in ascending order, and the ranges follow one another through the whole mesh.
+Triangles of different parts are never neighbors. No rings give no triangles and no parts. A boundary
+and then its holes give the same mesh as they do from `triangulate`.
+
 ## What it accepts
 - Coordinates can be any Int. Rounding only affects which ear or bridge is preferred.
-- Rings can wind either way, and can touch themselves or each other at points.
+- Rings can wind either way, and can touch themselves or each other at points. A pocket that a ring
+  closes off by touching itself is outside that ring.
+- A vertex in the middle of another ring's edge is a corner on both sides, even of different parts.
 - Vertices along a straight run are all used, so no crack opens beside a shape that shares them.
 - Where several vertices are at one point, as when a ring ends by repeating its start, the first
   stands for them all.
@@ -50,50 +81,69 @@ and the lower of two comes first:
 | `edges_overlap(a, b)` | Two edges share more than a point, as in a spike with no width |
 | `misplaced_ring(vertex)` | A hole is outside the boundary or in another hole, or a ring goes around some area backward or twice |
 
+`triangulate_shape` fails with an `earclip.ShapeProblem` instead:
+
+| ShapeProblem | Meaning |
+|-|-|
+| `flat_ring(ring)` | This is the first ring that's empty, or all on one line |
+| `edges_cross(a, b)`, `edges_overlap(a, b)` | As above, in one part or between two |
+| `misplaced_ring(vertex)` | A ring through that point goes around some area backward or twice, or lies partly inside another ring and partly outside it |
+
 ## Speed
 A million vertices take up to 8 seconds and up to 400 MB on most of the shapes in bench/main.stet, and
 about 20 seconds on a star of thin, random spikes. To time it, run
 `stet build bench/main.stet -o tmp/bench && tmp/bench 100000`.
 
-The worst case is quadratic, when many slanted slivers of uneven length are packed side by side. The
+As loose rings, 100,000 squares in a grid, or 50,000 one inside the next, take well under a second. To
+time them, run `stet build bench/loose.stet -o tmp/loose && tmp/loose nested 50000`.
+
+The worst case is quadratic, when a polygon or part packs many slanted slivers of uneven length. The
 benchmark's chart takes a quarter of a second at 100,000 vertices, but half a minute if it's turned by
 45 degrees.
 
 ## What's proved, and what's tested
-**Proved** of `triangulate`, in terms of your own vertices, for every call that returns a mesh:
+**Proved** of both calls, in terms of your own vertices, for every call that returns a mesh:
 - Every index is that of one of your vertices, and every triangle winds counterclockwise and isn't
   flat.
-- The triangles' areas add up exactly to the boundary's, less the holes'. Part of this rests on the
-  checks below.
 - If the table gives a side a neighbor, that triangle has the same side running the other way, and
   names the first triangle as its own neighbor there.
-- If the table gives a side no neighbor, the side lies along an edge of the boundary or of a hole.
-  This rests on the checks too.
+- If the table gives a side no neighbor, the side lies along an edge of one of your rings. This
+  rests on the checks below.
+- For `triangulate`, the triangles' areas add up exactly to the boundary's, less the holes'. Part of
+  this rests on the checks too.
+- For `triangulate_shape`, every ring is listed in some part, and the parts' ranges follow one another
+  from the first triangle to the last.
 
 The test of which way three points turn is also proved to be exact for all coordinates.
 
-**Checked on every call.** If a bug made either of these false, the call would panic, and not return
+**Checked on every call.** If a bug made any of these false, the call would panic, and not return
 a wrong mesh:
-- The outline that the first step traces from your rings is made of closed loops, and has exactly the
-  polygon's area. The check itself is proved to be exact, and it's proved that bridging and snipping
-  then neither lose nor add any area.
+- The outline that the first step traces from your rings is made of closed loops. For `triangulate`,
+  it also has exactly the polygon's area. The check itself is proved to be exact, and it's proved that
+  bridging and snipping then neither lose nor add any area.
 - Snipping uses up the whole outline.
+- For `triangulate_shape`, the areas in each part's range add up exactly to that of the outer ring
+  that it names, less those of the holes that it names. This check is proved to be exact too.
 
 **Where the proofs stop.** They don't say that a call returns a mesh, and so don't rule out a wrong
-refusal or a panic. Nor do they say that an invalid polygon is refused, and equal areas don't by
-themselves rule out an overlap. `triangulate` is generic, and is proved here for Int vertices, and for
-the vertex types and `position` functions of the demo and the benchmark. The claims suppose that
+refusal or a panic. Nor do they say that invalid rings are refused, and equal areas don't by
+themselves rule out an overlap. The calls are generic, and are proved here for Int vertices, and for
+the vertex types and `position` functions of the demo and the benchmarks. The claims suppose that
 `position` only reads its vertex. Your own `stet release` proves the package's inner preconditions
 again, which can take half a minute the first time.
 
-**Only tested,** against slow, plain geometry on hand-made and random polygons with holes:
-- No triangle overlaps another or a hole, and every point is used.
+**Only tested,** against slow, plain geometry on hand-made and random polygons and shapes:
+- The triangles cover just what they should, none overlaps another, and every point is used.
 - Triangles that share an edge are always neighbors, and a side on a ring never has one.
 - Of several vertices at one point, only the first is used, even if they're in different rings.
 - No bridge crosses an edge or an earlier bridge.
-- The best-shaped ear is taken first, with or without holes.
-- A polygon is refused exactly when it's invalid, and the ring, edges or vertex that a refusal names
+- The best-shaped ear is taken first within each part, with or without holes.
+- Rings are refused exactly when they're invalid, and the ring, edges or vertex that a refusal names
   are really at fault.
+- Loose rings are nested rightly, so each part has the right outer ring and holes, in order, and lies
+  in the right hole. Its range fills it alone, and has no neighbor in another part.
+- Reordering or reversing loose rings changes neither what's filled nor whether they're refused.
+- Both calls give the same mesh for a boundary and its holes.
 
-All but the bridges and the order of ears are also tested on every ring of five vertices in a 3 by 3
-grid.
+For `triangulate`, all but the bridges and the order of ears are also tested on every ring of five
+vertices in a 3 by 3 grid.
