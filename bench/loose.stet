@@ -7,7 +7,7 @@ type Spot = (Int, Int)
 type Ring = List<Spot>
 type Layout = grid | checkerboard | frames | nested | nested_diamonds | nested_wide
 
-// Some layouts pair their squares up, and the largest count takes about 2 GB.
+// Some layouts pair their squares up, and the largest count takes about 1 GB.
 type SquareCount = Int where 2 <= it <= 1_000_000 and it % 2 == 0
 
 data WrongShape { layout: Text }
