@@ -8,7 +8,8 @@ These hold for both calls. In a shape of loose rings, each part is a polygon.
 
 1. The triangles fill my polygon exactly: their areas add up to its area, and none overlaps another.
 2. No triangle covers any part of a hole, except to fill an island in it.
-3. Every corner of a triangle is one of my vertices, and none of my points is left out.
+3. Every corner of a triangle is one of my vertices, and none of my points is left out, except by
+   rule 15.
 4. Every triangle winds counterclockwise, and none is flat.
 5. A bridge never crosses an edge or an earlier bridge.
 6. The table names two triangles as neighbors exactly when they share an edge.
@@ -27,6 +28,13 @@ These hold for a shape of loose rings.
 13. Reordering or reversing rings never changes what's filled, or whether the shape is refused.
 14. A boundary and then its holes, if `triangulate` accepts them, give the very same mesh, as one part.
 
+These hold for the choice to skip straight runs, in both calls.
+
+15. With the choice on, no triangle has a corner that merely marks a place along a straight run. One
+    side of one triangle passes over each such point. A vertex is on a straight run if its ring goes on
+    through it in exactly the same direction, where a point that's repeated in a row counts once.
+16. The choice is off unless I ask for it, and then it changes no answer and costs no time.
+
 ## Other rules that a user would notice
 - A polygon or shape with several faults is refused for one of them. The first flat ring is reported
   before any other fault.
@@ -41,3 +49,7 @@ These hold for a shape of loose rings.
   snipped.
 - Rings that touch can split a part into pieces, and it's still one part. Triangles that meet only at
   a point aren't neighbors.
+- A point on a straight run does more than mark a place if another ring touches it, even one of another
+  part, or if its own ring comes back to it. It's kept on every side, and the first vertex there stands
+  for it, even if that's the one on the run.
+- Skipping straight runs changes no refusal, so a refusal can name a vertex on a run, or its edge.
