@@ -26,10 +26,14 @@ pub type ShapeProblem = problem.ShapeProblem
 // Vertices are numbered from 0 through the boundary, and then on through each hole in turn. Rings
 // may wind either way, and may touch at points. Where several vertices are at one point, as when a
 // ring ends by repeating its start, the first of them stands for them all.
+//
+// `skip_straight_runs` leaves out each point that only marks a place along a straight run, and
+// doesn't change the numbering. It can open a crack beside another shape that uses such a point.
 pub fn triangulate<Vertex>(
   boundary: [Vertex],
   holes: [List<Vertex>],
   position: fn(Vertex) -> (Int, Int),
+  skip_straight_runs: Bool = false,
 ) -> Mesh fails Problem {
   spec polygon = points_of([boundary] + holes, position)
   spec numbered = polygon.flat_map(ring => ring)
@@ -46,7 +50,9 @@ pub fn triangulate<Vertex>(
   claim if succeeds { mesh.neighbors_share_sides(result) }
 
   // A side has a neighbor, unless it's on the boundary or a hole.
-  claim if succeeds { mesh.is_open_only_along(result, numbered, polygon) }
+  claim if succeeds {
+    mesh.is_open_only_along(result, numbered, polygon, skip_straight_runs)
+  }
 
   points = read_points(holes, position, boundary.map(vertex => point_at(position(vertex))))
   prove points == numbered
@@ -58,7 +64,8 @@ pub fn triangulate<Vertex>(
     rings.divides_as_joined(polygon, ring_list)
   }
 
-  var tracing = sweep.trace(points, ring_list, Nesting.of_polygon(ring_list.size)) catch fault {
+  places = Nesting.of_polygon(ring_list.size)
+  var tracing = sweep.trace(points, ring_list, places, skip_straight_runs) catch fault {
     fail fault.in_polygon()
   }
 
@@ -98,7 +105,7 @@ pub fn triangulate_shape<Vertex>(
   claim if succeeds { mesh.neighbors_share_sides(result.mesh) }
 
   // A side has a neighbor, unless it's on a ring.
-  claim if succeeds { mesh.is_open_only_along(result.mesh, numbered, given) }
+  claim if succeeds { mesh.is_open_only_along(result.mesh, numbered, given, false) }
 
   points = read_points(loose_rings, position)
   ring_list = rings.divide(points, loose_rings.map(ring => ring.size))

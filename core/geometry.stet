@@ -32,6 +32,22 @@ pub spec fn is_along(polygon: [List<Point>], p: Point, q: Point) -> Bool {
   }
 }
 
+// Whether the segment pq lies along one edge or, if `may_join`, along several that are in line.
+pub spec fn is_along_run(polygon: [List<Point>], may_join: Bool, p: Point, q: Point) -> Bool {
+  opaque
+
+  decreases (q.x - p.x).abs() + (q.y - p.y).abs()
+
+  is_along(polygon, p, q)
+    or (may_join and any joint: Point {
+      is_on(p, q, joint)
+        and joint != p
+        and joint != q
+        and is_along_run(polygon, may_join, p, joint)
+        and is_along_run(polygon, may_join, joint, q)
+    })
+}
+
 // Which way a path from a to b has to turn to reach c.
 pub fn turn(a: Point, b: Point, c: Point) -> Turn {
   claim (result == :left) == (double_area(a, b, c) > 0)

@@ -1,7 +1,7 @@
 // The outline of what's still to be cut into triangles, as loops of linked corners.
 
 import ./edges { Edge, both_ways }
-import ./geometry { Point, Turn, double_area, is_along, turn }
+import ./geometry { Point, Turn, double_area, is_along_run, turn }
 
 // What has to be filled is on the left of the path from `previous` through this corner to `next`.
 // The edge to `next` lies on the numbered `cut`, or on one of the polygon's edges if there's none.
@@ -44,14 +44,15 @@ pub spec fn Outline.has_no_cuts(self) -> Bool {
   every corner in @corners { corner.cut is none }
 }
 
-// Whether each edge lies along one of a polygon's, apart from those of corners that stand alone.
-pub spec fn Outline.follows(self, polygon: [List<Point>]) -> Bool {
+// Whether each edge lies along one of a polygon's or, if `may_join`, along several that are in
+// line. That leaves out the edges of corners that stand alone.
+pub spec fn Outline.follows(self, polygon: [List<Point>], may_join: Bool) -> Bool {
   every index, corner in @corners {
     corner.next == index
       or (@corners.get(corner.next) is some(after)
         and @points.get(corner.vertex) is some(from)
         and @points.get(after.vertex) is some(to)
-        and is_along(polygon, from, to))
+        and is_along_run(polygon, may_join, from, to))
   }
 }
 

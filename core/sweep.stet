@@ -4,6 +4,9 @@
 // meets the lower of two points with the same x first, and no edge is parallel to it. At each stop,
 // every filled wedge between two edges becomes a corner. So where rings touch, their corners don't
 // overlap, and the loops that result may not be the caller's rings.
+//
+// Skipping straight runs only spares a stop its corner. The line still stops there, which is how
+// it's known that nothing else touches that point, and why a refusal is the same either way.
 
 import ./cursor_list { CursorList }
 import ./geometry { Point, Turn, crosses, double_area, is_along, is_between, is_on, turn }
@@ -26,6 +29,7 @@ data Edge {
 
 // An edge on the line. If it fills above, then `latest_corner` is the last corner that the line
 // passed between this edge and the next one up. Nothing lies between that corner and the line.
+// `left_corner` is at the edge's left end, or farther back along its run if that end was skipped.
 data ActiveEdge { edge: Edge, left_corner: Int, latest_corner: Int }
 
 // The corners are numbered in the order of their points. There's a sight line for each corner that
@@ -42,16 +46,23 @@ type Sweep {
   line: CursorList<ActiveEdge>,
   ending: List<ActiveEdge>,
   starting: List<Edge>,
+  skips_straight_runs: Bool,
   polygon: ProofOnly<List<List<Point>>>,  // The points of each ring.
 }
 
-pub fn trace(take points: List<Point>, rings: [Ring], take nesting: Nesting) -> Tracing
-    fails ShapeProblem {
+pub fn trace(
+  take points: List<Point>,
+  rings: [Ring],
+  take nesting: Nesting,
+  skip_straight_runs: Bool = false,
+) -> Tracing fails ShapeProblem {
   proved require every ring in rings { 0 <= ring.start <= ring.end <= points.size }
   claim if succeeds { result.outline.points == old points }
   claim if succeeds { result.outline.has_no_cuts() }
   claim if succeeds { result.nesting.ring_count() == (old nesting).ring_count() }
-  claim if succeeds { result.outline.follows(polygon_in(old points, rings)) }
+  claim if succeeds {
+    result.outline.follows(polygon_in(old points, rings), skip_straight_runs)
+  }
 
   vertices = in_sweep_order(points, rings)
   var sweep = Sweep {
@@ -62,6 +73,7 @@ pub fn trace(take points: List<Point>, rings: [Ring], take nesting: Nesting) -> 
     line: CursorList.new(),
     ending: [],
     starting: [],
+    skips_straight_runs: skip_straight_runs,
   }
 
   for stop in vertices.chunks_by(vertex => vertex.point) {
@@ -70,7 +82,11 @@ pub fn trace(take points: List<Point>, rings: [Ring], take nesting: Nesting) -> 
     sweep.take_ending_edges(stop[0].point)
     sweep.find_starting_edges(stop, rings)
     sweep.check_new_neighbors(stop[0].index)
-    sweep.add_corners(stop[0].index)
+    if sweep.skips_straight_runs and sweep.only_marks_a_run(stop[0].point) {
+      sweep.pass_over()
+    } else {
+      sweep.add_corners(stop[0].index)
+    }
   }
 
   Tracing {
@@ -210,6 +226,18 @@ fn Sweep.check_neighbors(self, below: Edge?, above: Edge?, vertex: Int) fails Sh
 
 fn crossing(a: Edge, b: Edge) -> ShapeProblem {
   :edges_cross(min(a.name, b.name), max(a.name, b.name))
+}
+
+// Whether one ring goes straight on through the stop, just once, and nothing else touches it there.
+fn Sweep.only_marks_a_run(self, point: Point) -> Bool {
+  @ending.size == 1
+    and @starting.size == 1
+    and is_between(@outline.point(@ending[0].left_corner), @starting[0].right, point)
+}
+
+// Has the starting edge carry on from the ending one, as if they were one edge with no stop on it.
+fn Sweep.pass_over(edit self) {
+  @line.insert(ActiveEdge { ..@ending[0], edge: @starting[0] })
 }
 
 // Makes a corner for each filled wedge around the stop, and puts the starting edges on the line.

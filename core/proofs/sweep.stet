@@ -16,7 +16,8 @@ spec fn ActiveEdge.is_anchored(self, outline: Outline, polygon: [List<Point>]) -
 }
 
 spec fn Sweep.is_on_track(self) -> Bool {
-  @outline.follows(@polygon) and @line.all(active => active.is_anchored(@outline, @polygon))
+  @outline.follows(@polygon, @skips_straight_runs)
+    and @line.all(active => active.is_anchored(@outline, @polygon))
 }
 
 spec fn Sweep.are_ending_at(self, point: Point) -> Bool {
