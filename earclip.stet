@@ -81,10 +81,11 @@ pub fn triangulate<Vertex>(
 //
 // The rings may be in any order, wind either way, nest to any depth and touch at points. Vertices
 // are numbered from 0 through the rings as given, and of those at one point, the first stands for
-// them all.
+// them all. `skip_straight_runs` is as for `triangulate`.
 pub fn triangulate_shape<Vertex>(
   loose_rings: [List<Vertex>],
   position: fn(Vertex) -> (Int, Int),
+  skip_straight_runs: Bool = false,
 ) -> Shape fails ShapeProblem {
   spec given = points_of(loose_rings, position)
   spec numbered = given.flat_map(ring => ring)
@@ -105,7 +106,9 @@ pub fn triangulate_shape<Vertex>(
   claim if succeeds { mesh.neighbors_share_sides(result.mesh) }
 
   // A side has a neighbor, unless it's on a ring.
-  claim if succeeds { mesh.is_open_only_along(result.mesh, numbered, given, false) }
+  claim if succeeds {
+    mesh.is_open_only_along(result.mesh, numbered, given, skip_straight_runs)
+  }
 
   points = read_points(loose_rings, position)
   ring_list = rings.divide(points, loose_rings.map(ring => ring.size))
@@ -113,7 +116,7 @@ pub fn triangulate_shape<Vertex>(
     rings.divides_as_joined(given, ring_list)
   }
 
-  var tracing = sweep.trace(points, ring_list, Nesting.unknown(ring_list.size))
+  var tracing = sweep.trace(points, ring_list, Nesting.unknown(ring_list.size), skip_straight_runs)
   if not audit.has_closed_loops(tracing.outline) { panic("the outline is made of closed loops") }
   corners = parts.corners_of_each(tracing.outline, tracing.nesting)
   chosen = bridges.choose(tracing.outline, tracing.sight_lines, corners)

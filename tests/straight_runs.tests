@@ -1,9 +1,13 @@
-import earclip { Mesh }
+import earclip { Mesh, Shape }
 import ./plain { Ring, double_area }
 import ./polygons { square }
 
 fn mesh_of(rings: [Ring]) -> Mesh {
   earclip.triangulate(rings[0], rings[1..], spot => spot, skip_straight_runs: true)
+}
+
+fn shape_of(rings: [Ring]) -> Shape {
+  earclip.triangulate_shape(rings, spot => spot, skip_straight_runs: true)
 }
 
 fn vertices_in(triangles: [[Int; 3]]) -> List<Int> {
@@ -78,4 +82,35 @@ test "a bridge passes over a nearer vertex that's left out" {
 test "a spike is no run, and a refusal names the edges as they were given" {
   expect mesh_of([[(0, 0), (4, 0), (9, 0), (4, 0), (0, 4)]]) fails :edges_overlap(1, 2)
   expect mesh_of([[(0, 0), (1, 1), (4, 4), (4, 0), (0, 4)]]) fails :edges_cross(1, 3)
+}
+
+const letter_i: List<Ring> = [
+  [(0, 0), (2, 0), (2, 3), (2, 6), (0, 6), (0, 3)],
+  [(0, 8), (0, 10), (1, 10), (2, 10), (2, 8)],
+]
+
+test "each part of the letter i is two triangles" {
+  shape = shape_of(letter_i)
+  expect shape.parts.map(part => (part.outer_ring, part.start, part.end)) == [(0, 0, 2), (1, 2, 4)]
+  expect vertices_in(shape.mesh.triangles[..2]) == [0, 1, 3, 4]
+  expect vertices_in(shape.mesh.triangles[2..]) == [6, 7, 9, 10]
+}
+
+test "loose rings keep their runs too, unless I ask" {
+  shape = earclip.triangulate_shape(letter_i, spot => spot)
+  expect shape.mesh.triangles.size == 7 and vertices_in(shape.mesh.triangles).size == 11
+  expect earclip.triangulate_shape(letter_i, spot => spot, skip_straight_runs: false) == shape
+}
+
+test "an island's runs are skipped, like its lake's and the shore's" {
+  shape = shape_of([square(4, 6) + [(4, 5)], square(2, 8) + [(2, 5)], square(0, 10) + [(0, 5)]])
+  expect shape.parts.map(part => part.end) == [2, 10]
+  expect vertices_in(shape.mesh.triangles) == [0, 1, 2, 3, 5, 6, 7, 8, 10, 11, 12, 13]
+}
+
+test "a point on a run is a corner of both parts that touch there" {
+  shape = shape_of([with_midpoints, [(4, 2), (8, 0), (8, 4)]])
+  expect shape.parts.map(part => part.end) == [3, 4]
+  expect vertices_in(shape.mesh.triangles[..3]) == [0, 2, 3, 4, 6]
+  expect vertices_in(shape.mesh.triangles[3..]) == [3, 9, 10]
 }
