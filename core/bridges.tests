@@ -4,6 +4,7 @@ import ./nesting { Nesting }
 import ./parts
 import ./rings
 import ./sweep
+import ../tests/marks { with_marks, without_marks }
 import ../tests/plain { Ring, Segment, crosses, edges_of, flaw_in, is_within }
 import ../tests/polygons { GridSize, grow, grow_shape, specks }
 
@@ -11,9 +12,18 @@ fn tracing_of(polygon: [Ring]) -> sweep.Tracing {
   tracing_with(polygon, Nesting.of_polygon(polygon.size))
 }
 
-fn tracing_with(given: [Ring], nesting: Nesting) -> sweep.Tracing {
+fn tracing_with(
+  given: [Ring],
+  nesting: Nesting,
+  skip_straight_runs: Bool = false,
+) -> sweep.Tracing {
   points = given.flat_map(ring => ring.map(((x, y)) => Point { x, y }))
-  sweep.trace(points, rings.divide(points, given.map(ring => ring.size)), nesting)
+  sweep.trace(
+    points,
+    rings.divide(points, given.map(ring => ring.size)),
+    nesting,
+    skip_straight_runs,
+  )
 }
 
 fn chosen_for(tracing: sweep.Tracing) -> List<Bridge> {
@@ -98,6 +108,20 @@ test "in a shape, a bridge is clear and stays in its part, at any effort" (
     expect are_clear(segments_of(bridges, tracing.outline), shape)
     expect bridges.all(bridge => part_of[bridge.from] == part_of[bridge.to])
   }
+}
+
+// Small shapes seldom fall back on their sight lines, so the meshes wouldn't show a wrong one.
+test "skipping straight runs gives the sight lines of the rings without their marks" (
+  seed: u32,
+  grid: GridSize,
+) {
+  set_time_limit(120s)
+  var rng = random.new(seed)
+  marked = with_marks(grow_shape(seed, grid, 50, _ => {}), edit rng)
+  skipped = tracing_with(marked, Nesting.unknown(marked.size), skip_straight_runs: true)
+  bare = tracing_with(without_marks(marked), Nesting.unknown(marked.size))
+  expect segments_of(skipped.sight_lines, skipped.outline)
+    == segments_of(bare.sight_lines, bare.outline)
 }
 
 // Bridges to the nearest vertex seldom get in each other's way, unless distances round to a tie.

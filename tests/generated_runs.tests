@@ -1,0 +1,102 @@
+// Skipping straight runs should be just like never having been given their marks. So the plain
+// geometry judges each mesh against the rings without them, and the rules for bridges and the order
+// of ears carry over from the mesh that those rings get.
+
+import earclip { Mesh, Shape }
+import random
+import ./loose { flaw_in_shape }
+import ./marks { with_marks, without_marks }
+import ./plain { Ring, flaw_in, flaw_in_indexes }
+import ./polygons { GridSize, grow, grow_shape, scribble }
+
+// The same triangles, by the numbers that their points have in `bare`, or -1 if they have none.
+fn renumbered(mesh: Mesh, rings: [Ring], bare: [Ring]) -> Mesh {
+  (spots, bare_spots) = (rings.flat_map(ring => ring), bare.flat_map(ring => ring))
+  numbers = spots.map(spot => bare_spots.find(spot) else -1)
+  triangles = mesh.triangles.map(([a, b, c]) => [numbers[a], numbers[b], numbers[c]])
+  Mesh { triangles, neighbors: mesh.neighbors }
+}
+
+fn check_polygon(rings: [Ring]) {
+  _ = earclip.triangulate(rings[0], rings[1..], spot => spot) catch problem {
+    _ = earclip.triangulate(rings[0], rings[1..], spot => spot, skip_straight_runs: true) catch e {
+      expect e == problem
+      return
+    }
+
+    panic("{rings} is accepted")
+  }
+
+  mesh = earclip.triangulate(rings[0], rings[1..], spot => spot, skip_straight_runs: true)
+  expect flaw_in_indexes(mesh, rings.flat_map(ring => ring)) is none
+
+  bare = without_marks(rings)
+  bare_mesh = renumbered(mesh, rings, bare)
+  expect flaw_in(bare_mesh, bare) is none
+  expect bare_mesh == earclip.triangulate(bare[0], bare[1..], spot => spot)
+}
+
+fn check_shape(rings: [Ring]) {
+  _ = earclip.triangulate_shape(rings, spot => spot) catch problem {
+    _ = earclip.triangulate_shape(rings, spot => spot, skip_straight_runs: true) catch e {
+      expect e == problem
+      return
+    }
+
+    panic("{rings} is accepted")
+  }
+
+  shape = earclip.triangulate_shape(rings, spot => spot, skip_straight_runs: true)
+  expect flaw_in_indexes(shape.mesh, rings.flat_map(ring => ring)) is none
+
+  bare = without_marks(rings)
+  bare_shape = Shape { mesh: renumbered(shape.mesh, rings, bare), parts: shape.parts }
+  expect flaw_in_shape(bare_shape, bare) is none
+  expect bare_shape == earclip.triangulate_shape(bare, spot => spot)
+}
+
+test "every ring of five vertices on a 3 by 3 grid loses just its marks, or is refused as before" {
+  set_time_limit(120s)
+  for code in 0..9.pow(5) {
+    check_polygon([List.filled_by(5, i => (code / 9.pow(i) % 3, code / 9.pow(i) / 3 % 3))])
+  }
+}
+
+test "random polygons lose just their marks, or are refused as before" (seed: u32, grid: GridSize) {
+  set_time_limit(120s)
+  var rng = random.new(seed)
+  _ = grow(seed, grid, 60, rings => check_polygon(with_marks(rings, edit rng)))
+}
+
+test "random shapes lose just their marks, or are refused as before" (seed: u32, grid: GridSize) {
+  set_time_limit(120s)
+  var rng = random.new(seed)
+  _ = grow_shape(seed, grid, 40, rings => check_shape(with_marks(rings, edit rng)))
+}
+
+test "rings with many faults are refused for the same one either way" (seed: u32) {
+  set_time_limit(120s)
+  var rng = random.new(seed)
+  for _ in 0..100 {
+    rings = with_marks(scribble(edit rng), edit rng)
+    check_polygon(rings)
+    check_shape(rings)
+  }
+}
+
+test "a run can span the whole range of Int" (seed: u32, grid: GridSize) {
+  set_time_limit(120s)
+  var rng = random.new(seed)
+  rings = with_marks(grow_shape(seed, grid, 30, _ => {}), edit rng)
+  coordinates = rings.flat_map(ring => ring.flat_map(((x, y)) => [x, y]))
+  low = coordinates.min() else panic("a shape has vertices")
+  high = coordinates.max() else panic("a shape has vertices")
+  scale = (i128(Int.max_value()) - Int.min_value()) / (high - low)
+  stretched = rings.map(ring => ring.map(((x, y)) => {
+    (Int(scale * (x - low) + Int.min_value()), Int(scale * (y - high) + Int.max_value()))
+  }))
+
+  shape = earclip.triangulate_shape(stretched, spot => spot, skip_straight_runs: true)
+  bare = without_marks(rings)
+  expect flaw_in_shape(Shape { ..shape, mesh: renumbered(shape.mesh, rings, bare) }, bare) is none
+}
