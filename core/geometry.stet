@@ -36,17 +36,24 @@ pub spec fn is_along(polygon: [List<Point>], p: Point, q: Point) -> Bool {
 pub spec fn is_along_run(polygon: [List<Point>], may_join: Bool, p: Point, q: Point) -> Bool {
   opaque
 
-  decreases (q.x - p.x).abs() + (q.y - p.y).abs()
+  decreases grid_distance(p, q)
 
   is_along(polygon, p, q)
     or (may_join and any joint: Point {
-      is_on(p, q, joint)
-        and joint != p
-        and joint != q
+      divides(p, q, joint)
         and is_along_run(polygon, may_join, p, joint)
         and is_along_run(polygon, may_join, joint, q)
     })
 }
+
+// Whether a point cuts the segment pq into two shorter ones.
+pub spec fn divides(p: Point, q: Point, joint: Point) -> Bool {
+  double_area(p, q, joint) == 0
+    and grid_distance(p, joint) < grid_distance(p, q)
+    and grid_distance(joint, q) < grid_distance(p, q)
+}
+
+spec fn grid_distance(p: Point, q: Point) -> Int { (q.x - p.x).abs() + (q.y - p.y).abs() }
 
 // Which way a path from a to b has to turn to reach c.
 pub fn turn(a: Point, b: Point, c: Point) -> Turn {

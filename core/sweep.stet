@@ -9,7 +9,9 @@
 // it's known that nothing else touches that point, and why a refusal is the same either way.
 
 import ./cursor_list { CursorList }
-import ./geometry { Point, Turn, crosses, double_area, is_along, is_between, is_on, turn }
+import ./geometry {
+  Point, Turn, crosses, divides, double_area, is_along, is_along_run, is_between, is_on, turn,
+}
 import ./nesting { Nesting }
 import ./outline { Bridge, Corner, Outline }
 import ./problem { ShapeProblem }
@@ -138,6 +140,10 @@ fn Sweep.take_ending_edges(edit self, point: Point) {
     invariant @is_on_track() and @are_ending_at(point)
 
     proof pieces_are_along(@polygon, active.edge.left, active.edge.right, point)
+    spec start = @outline.point(active.left_corner)
+    proof run_reaches(
+      @polygon, @skips_straight_runs, start, active.edge.left, active.edge.right, point,
+    )
     @ending.push(active)
     @line.remove_next()
   }

@@ -1,4 +1,4 @@
-// Why each edge of the outline lies along an edge of the polygon.
+// Why each edge of the outline lies along an edge of the polygon, or along a straight run of them.
 
 part of sweep
 
@@ -8,23 +8,37 @@ spec fn Vertex.is_in(self, points: [Point], rings: [Ring]) -> Bool {
     and ring.start <= @index < ring.end
 }
 
-// Whether an edge lies along the polygon, and its left end is at its left corner.
-spec fn ActiveEdge.is_anchored(self, outline: Outline, polygon: [List<Point>]) -> Bool {
+// Whether an edge lies along the polygon, and goes straight on from its left corner.
+spec fn ActiveEdge.is_anchored(
+  self,
+  outline: Outline,
+  polygon: [List<Point>],
+  may_join: Bool,
+) -> Bool {
   is_along(polygon, @edge.left, @edge.right)
     and outline.corners.get(@left_corner) is some(corner)
-    and outline.points.get(corner.vertex) == @edge.left
+    and outline.points.get(corner.vertex) is some(start)
+    and (start == @edge.left
+      or (may_join
+        and is_on(start, @edge.right, @edge.left)
+        and are_joined(polygon, may_join, start, @edge.left)))
+}
+
+// Whether the outline may have an edge between two points, going either way.
+spec fn are_joined(polygon: [List<Point>], may_join: Bool, p: Point, q: Point) -> Bool {
+  is_along_run(polygon, may_join, p, q) and is_along_run(polygon, may_join, q, p)
 }
 
 spec fn Sweep.is_on_track(self) -> Bool {
   @outline.follows(@polygon, @skips_straight_runs)
-    and @line.all(active => active.is_anchored(@outline, @polygon))
+    and @line.all(active => active.is_anchored(@outline, @polygon, @skips_straight_runs))
 }
 
 spec fn Sweep.are_ending_at(self, point: Point) -> Bool {
   every active in @ending {
-    active.is_anchored(@outline, @polygon)
-      and is_along(@polygon, active.edge.left, point)
-      and is_along(@polygon, point, active.edge.left)
+    @outline.corners.get(active.left_corner) is some(corner)
+      and @outline.points.get(corner.vertex) is some(start)
+      and are_joined(@polygon, @skips_straight_runs, start, point)
       and is_along(@polygon, point, active.edge.right)
   }
 }
@@ -72,6 +86,46 @@ proof fn pieces_are_along(polygon: [List<Point>], left: Point, right: Point, poi
   } by {
     is_on_the_whole(from, ring[(index + 1) % ring.size], left, right, point)
   }
+}
+
+// A run from `start` to `left` can be carried on to any point of the edge that goes straight on.
+proof fn run_reaches(
+  polygon: [List<Point>],
+  may_join: Bool,
+  start: Point,
+  left: Point,
+  right: Point,
+  point: Point,
+) {
+  require is_along(polygon, left, right), is_on(left, right, point)
+  require start == left
+    or (may_join and is_on(start, right, left) and are_joined(polygon, may_join, start, left))
+  claim are_joined(polygon, may_join, start, point)
+
+  pieces_are_along(polygon, left, right, point)
+  if start != left and point != left {
+    is_on_the_way(start, left, right, point)
+    prove is_along_run(polygon, may_join, left, point)
+      and is_along_run(polygon, may_join, point, left)
+    inner_point_divides(start, point, left)
+    inner_point_divides(point, start, left)
+  }
+}
+
+proof fn inner_point_divides(p: Point, q: Point, joint: Point) {
+  require is_on(p, q, joint), joint != p, joint != q
+  claim divides(p, q, joint)
+}
+
+proof fn is_on_the_way(start: Point, left: Point, right: Point, point: Point) {
+  require is_on(start, right, left), is_on(left, right, point)
+  claim is_on(start, point, left)
+
+  (at_right, off_piece) = (double_area(start, right, left), double_area(left, right, point))
+  prove (right.x - left.x) * double_area(start, point, left)
+    == (point.x - left.x) * at_right - (left.x - start.x) * off_piece
+  prove (right.y - left.y) * double_area(start, point, left)
+    == (point.y - left.y) * at_right - (left.y - start.y) * off_piece
 }
 
 // A point on a piece of a segment is on the segment.
