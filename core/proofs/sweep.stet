@@ -105,9 +105,6 @@ proof fn run_reaches(
   pieces_are_along(polygon, left, right, point)
   if start != left and point != left {
     is_on_the_way(start, left, right, point)
-    prove is_along_run(polygon, may_join, left, point)
-      and is_along_run(polygon, may_join, point, left)
-    inner_point_divides(start, point, left)
     inner_point_divides(point, start, left)
   }
 }
@@ -121,9 +118,12 @@ proof fn is_on_the_way(start: Point, left: Point, right: Point, point: Point) {
   require is_on(start, right, left), is_on(left, right, point)
   claim is_on(start, point, left)
 
+  // The area with `start` and `left` changes evenly along the edge, and is 0 at both of its ends.
   (at_right, off_piece) = (double_area(start, right, left), double_area(left, right, point))
   prove (right.x - left.x) * double_area(start, point, left)
     == (point.x - left.x) * at_right - (left.x - start.x) * off_piece
+
+  // An upright edge needs the same in y.
   prove (right.y - left.y) * double_area(start, point, left)
     == (point.y - left.y) * at_right - (left.y - start.y) * off_piece
 }
