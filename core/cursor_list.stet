@@ -44,8 +44,8 @@ pub fn CursorList.remove_next(edit self) {
   @settle()
 }
 
-// Adds an item just before the cursor.
-pub fn CursorList.insert(edit self, item: T) {
+// Adds an item just before the cursor. It's inline because the sweep calls it for every edge.
+pub inline fn CursorList.insert(edit self, item: T) {
   @chunks[@chunk].insert(@offset, item)
   @offset += 1
   if @chunks[@chunk].size > max_chunk_size {
