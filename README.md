@@ -62,12 +62,40 @@ part's holes are in ascending order, and the ranges follow one another through t
 Triangles of different parts are never neighbors. No rings give no triangles and no parts. A boundary
 and then its holes give the same mesh as they do from `triangulate`.
 
+## Leaving out straight runs
+An outline that's traced from a bitmap has a vertex at every pixel, and each one costs a triangle. Pass
+`skip_straight_runs: true` to either call, and it leaves out the points that only mark a place along a
+straight run.
+
+```stet
+import shapes/earclip
+
+fn main() {
+  bar: List<(Int, Int)> = [(0, 0), (1, 0), (2, 0), (2, 1), (1, 1), (0, 1)]
+
+  // Two triangles, and not four. They use vertices 0, 2, 3 and 5.
+  mesh = earclip.triangulate(bar, [], spot => spot, skip_straight_runs: true)
+  shape = earclip.triangulate_shape([bar], spot => spot, skip_straight_runs: true)
+  Console.print("{mesh.triangles} and {shape.mesh.triangles}")
+}
+```
+
+**This can open a crack beside a shape from another call.** If that shape has a corner at a point that
+this one left out, rounding can leave a hairline between them when they're drawn. So keep it off for
+shapes that must meet others.
+
+A vertex is on a straight run if its ring goes on through it in exactly the same direction, so the
+slightest bend is a turn. A point that's repeated in a row counts once, and a ring wraps around. A point
+is still used if another ring touches it, or its own ring comes back to it, so no crack opens within one
+call. Indexes still count through all your vertices, and refusals are the same either way.
+
 ## What it accepts
 - Coordinates can be any Int. Rounding only affects which ear or bridge is preferred.
 - Rings can wind either way, and can touch themselves or each other at points. A pocket that a ring
   closes off by touching itself is outside that ring.
 - A vertex in the middle of another ring's edge is a corner on both sides, even of different parts.
-- Vertices along a straight run are all used, so no crack opens beside a shape that shares them.
+- Unless you ask to skip them, vertices along a straight run are all used, so no crack opens beside a
+  shape that shares them.
 - Where several vertices are at one point, as when a ring ends by repeating its start, the first
   stands for them all.
 
@@ -97,17 +125,22 @@ about 20 seconds on a star of thin, random spikes. To time it, run
 As loose rings, 100,000 squares in a grid, or 50,000 one inside the next, take well under a second. To
 time them, run `stet build bench/loose.stet -o tmp/loose && tmp/loose nested 50000`.
 
+With `skip_straight_runs`, a traced square of a million vertices takes about a quarter of a second. To
+time it, run `stet build bench/traced.stet -o tmp/traced && tmp/traced 250000`.
+
 The worst case is quadratic, when a polygon or part packs many slanted slivers of uneven length. The
 benchmark's chart takes a quarter of a second at 100,000 vertices, but half a minute if it's turned by
 45 degrees.
 
 ## What's proved, and what's tested
-**Proved** of both calls, in terms of your own vertices, for every call that returns a mesh:
+**Proved** of both calls, in terms of your own vertices, for every call that returns a mesh, with or
+without `skip_straight_runs`:
 - Every index is that of one of your vertices, and every triangle winds counterclockwise and isn't
   flat.
 - If the table gives a side a neighbor, that triangle has the same side running the other way, and
   names the first triangle as its own neighbor there.
-- If the table gives a side no neighbor, the side lies along an edge of one of your rings. This
+- If the table gives a side no neighbor, the side lies along an edge of one of your rings. With
+  `skip_straight_runs`, it may lie along several edges that are in line, with no gap between them. This
   rests on the checks below.
 - For `triangulate`, the triangles' areas add up exactly to the boundary's, less the holes'. Part of
   this rests on the checks too.
@@ -133,7 +166,10 @@ the vertex types and `position` functions of the demo and the benchmarks. The cl
 again, which can take half a minute the first time.
 
 **Only tested,** against slow, plain geometry on hand-made and random polygons and shapes:
-- The triangles cover just what they should, none overlaps another, and every point is used.
+- The triangles cover just what they should, none overlaps another, and every point is used, apart from
+  those that are skipped.
+- `skip_straight_runs` leaves out all the points that only mark a run, and no others. The triangles are
+  those that the rings would get without those points, and a refusal doesn't change.
 - Triangles that share an edge are always neighbors, and a side on a ring never has one.
 - Of several vertices at one point, only the first is used, even if they're in different rings.
 - No bridge crosses an edge or an earlier bridge.
