@@ -133,17 +133,15 @@ benchmark's chart takes a quarter of a second at 100,000 vertices, but half a mi
 45 degrees.
 
 ## What's proved, and what's tested
-**Proved** of both calls, in terms of your own vertices, for every call that returns a mesh, with or
-without `skip_straight_runs`:
+**Proved** of both calls whenever they return a mesh, with or without `skip_straight_runs`. The proofs
+rely on the checks that are listed next.
 - Every index is that of one of your vertices, and every triangle winds counterclockwise and isn't
   flat.
 - If the table gives a side a neighbor, that triangle has the same side running the other way, and
   names the first triangle as its own neighbor there.
 - If the table gives a side no neighbor, the side lies along an edge of one of your rings. With
-  `skip_straight_runs`, it may lie along several edges that are in line, with no gap between them. This
-  rests on the checks below.
-- For `triangulate`, the triangles' areas add up exactly to the boundary's, less the holes'. Part of
-  this rests on the checks too.
+  `skip_straight_runs`, it may lie along several edges that are in line, with no gap between them.
+- For `triangulate`, the triangles' areas add up exactly to the boundary's, less the holes'.
 - For `triangulate_shape`, every ring is listed in some part, and the parts' ranges follow one another
   from the first triangle to the last.
 
@@ -151,19 +149,21 @@ The test of which way three points turn is also proved to be exact for all coord
 
 **Checked on every call.** If a bug made any of these false, the call would panic, and not return
 a wrong mesh:
-- The outline that the first step traces from your rings is made of closed loops. For `triangulate`,
-  it also has exactly the polygon's area. The check itself is proved to be exact, and it's proved that
-  bridging and snipping then neither lose nor add any area.
+- Before any cutting, your rings are traced into an outline, which has to be made of closed loops. For
+  `triangulate`, it also has to have exactly the polygon's area. The check itself is proved to be exact,
+  and it's proved that bridging and snipping then neither lose nor add any area.
 - Snipping uses up the whole outline.
 - For `triangulate_shape`, the areas in each part's range add up exactly to that of the outer ring
   that it names, less those of the holes that it names. This check is proved to be exact too.
 
 **Where the proofs stop.** They don't say that a call returns a mesh, and so don't rule out a wrong
 refusal or a panic. Nor do they say that invalid rings are refused, and equal areas don't by
-themselves rule out an overlap. The calls are generic, and are proved here for Int vertices, and for
-the vertex types and `position` functions of the demo and the benchmarks. The claims suppose that
-`position` only reads its vertex. Your own `stet release` proves the package's inner preconditions
-again, which can take half a minute the first time.
+themselves rule out an overlap.
+
+The rules are proved for a few sample types of vertex, such as those of the demo and the benchmarks.
+Your own type runs the same code, but the rules aren't proved again for it. They also suppose that
+`position`, the function that gives a vertex's x and y, only reads that vertex. Your own `stet release`
+does repeat some of the package's inner proofs, which can take half a minute the first time.
 
 **Only tested,** against slow, plain geometry on hand-made and random polygons and shapes:
 - The triangles cover just what they should, none overlaps another, and every point is used, apart from
