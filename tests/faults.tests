@@ -1,7 +1,7 @@
 // Judges whether what a refusal names is really at fault, by the same plain geometry.
 
 import earclip { Problem, ShapeProblem }
-import ./plain { Ring, Segment, Spot, cross, crosses, edges_of, is_within, numbers_of, winding }
+import ./plain { Ring, Segment, Spot, cross, crosses, edges_of, is_dot, is_within, numbers_of, spots_of, winding }
 
 pub fn is_true_of(problem: Problem, rings: [Ring]) -> Bool {
   has_flat_ring = rings.any(ring => is_flat(ring))
@@ -20,14 +20,14 @@ pub fn is_true_of(problem: Problem, rings: [Ring]) -> Bool {
 }
 
 pub fn is_true_of_shape(problem: ShapeProblem, rings: [Ring]) -> Bool {
-  first_flat = rings.find_where(ring => is_flat(ring))
+  first_flat = rings.find_where(ring => is_flat(ring) and not is_dot(ring))
   edges = numbered_edges(rings)
   match problem {
     :flat_ring(ring) => first_flat == ring
     :edges_cross(a, b) => first_flat is none and a < b and crosses(edges[a], edges[b])
     :edges_overlap(a, b) => first_flat is none and a < b and overlaps(edges[a], edges[b])
     :misplaced_ring(vertex) => {
-      spots = rings.flat_map(ring => ring)
+      spots = spots_of(rings)
       spot = spots[vertex]
       first_flat is none and spots.find(spot) == vertex and has_misplaced_ring_at(spot, rings)
     }

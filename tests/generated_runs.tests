@@ -6,12 +6,12 @@ import earclip { Mesh, Shape }
 import random
 import ./loose { flaw_in_shape }
 import ./marks { with_marks, without_marks }
-import ./plain { Ring, flaw_in, flaw_in_indexes }
+import ./plain { Ring, flaw_in, flaw_in_indexes, spots_of }
 import ./polygons { GridSize, grow, grow_shape, scribble }
 
 // The same triangles, by the numbers that their points have in `bare`, or -1 if they have none.
 fn renumbered(mesh: Mesh, rings: [Ring], bare: [Ring]) -> Mesh {
-  (spots, bare_spots) = (rings.flat_map(ring => ring), bare.flat_map(ring => ring))
+  (spots, bare_spots) = (spots_of(rings), spots_of(bare))
   numbers = spots.map(spot => bare_spots.find(spot) else -1)
   triangles = mesh.triangles.map(([a, b, c]) => [numbers[a], numbers[b], numbers[c]])
   Mesh { triangles, neighbors: mesh.neighbors }
@@ -47,7 +47,7 @@ fn check_shape(rings: [Ring]) {
   }
 
   shape = earclip.triangulate_shape(rings, spot => spot, skip_straight_runs: true)
-  expect flaw_in_indexes(shape.mesh, rings.flat_map(ring => ring)) is none
+  expect flaw_in_indexes(shape.mesh, spots_of(rings)) is none
 
   bare = without_marks(rings)
   bare_shape = Shape { mesh: renumbered(shape.mesh, rings, bare), parts: shape.parts }

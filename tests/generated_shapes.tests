@@ -1,9 +1,9 @@
-import earclip { Part, Shape }
+import earclip { Part, Shape, ShapeProblem }
 import random
 import ./faults { is_true_of_shape }
 import ./loose { flaw_in_shape, is_shape }
 import ./plain { Ring, Segment, numbers_of }
-import ./polygons { GridSize, grow, grow_shape, scribble, square }
+import ./polygons { GridSize, dot_among, grow, grow_shape, scribble, square }
 
 fn shape_of(rings: [Ring]) -> Shape { earclip.triangulate_shape(rings, spot => spot) }
 
@@ -68,6 +68,70 @@ test "reordering or reversing rings changes neither what's filled nor whether it
     rng.shuffle(edit mixed)
     expect outlines_of(mixed) == outlines_of(rings)
   })
+}
+
+type Answer = filled(Shape) | refused(ShapeProblem)
+
+fn answer_for(rings: [Ring], skip_straight_runs: Bool) -> Answer {
+  shape = earclip.triangulate_shape(rings, spot => spot, skip_straight_runs) catch problem {
+    return :refused(problem)
+  }
+
+  :filled(shape)
+}
+
+fn Answer.renumbered(self, ring: fn(Int) -> Int, vertex: fn(Int) -> Int) -> Answer {
+  match self {
+    :refused(:flat_ring(flat)) => :refused(:flat_ring(ring(flat)))
+    :refused(:edges_cross(a, b)) => :refused(:edges_cross(vertex(a), vertex(b)))
+    :refused(:edges_overlap(a, b)) => :refused(:edges_overlap(vertex(a), vertex(b)))
+    :refused(:misplaced_ring(place)) => :refused(:misplaced_ring(vertex(place)))
+    :filled(original) => {
+      var shape = copy original
+      for edit triangle in shape.mesh.triangles {
+        for edit corner in triangle { corner = vertex(corner) }
+      }
+
+      for edit part in shape.parts {
+        part.outer_ring = ring(part.outer_ring)
+        part.holes = part.holes.map(hole => ring(hole))
+        part.in_hole = part.in_hole.map(hole => ring(hole))
+      }
+
+      :filled(shape)
+    }
+  }
+}
+
+// Adds two dots, one after the other, anywhere in the list.
+fn check_with_dots(take rings: List<Ring>, edit rng: random.Rng) {
+  skip_straight_runs = rng.below(2) == 0
+  for _ in 0..2 {
+    dot = dot_among(rings, edit rng)
+    number = rng.below(rings.size + 1)
+    start = rings[..number].sum(ring => ring.size)
+    expected = answer_for(rings, skip_straight_runs).renumbered(
+      ring => if ring < number { ring } else { ring + 1 },
+      vertex => if vertex < start { vertex } else { vertex + dot.size },
+    )
+
+    rings.insert(number, dot)
+    expect answer_for(rings, skip_straight_runs) == expected
+  }
+
+  expect mistake_on(rings) is none
+}
+
+test "adding a dot to a random shape changes only the numbering" (seed: u32, grid: GridSize) {
+  set_time_limit(120s)
+  var rng = random.new(seed)
+  _ = grow_shape(seed, grid, 40, rings => check_with_dots(rings, edit rng))
+}
+
+test "adding a dot to rings with many faults changes only the numbering" (seed: u32) {
+  set_time_limit(120s)
+  var rng = random.new(seed)
+  for _ in 0..50 { check_with_dots(scribble(edit rng), edit rng) }
 }
 
 test "a boundary and its holes give the very same mesh as one part" (seed: u32, grid: GridSize) {

@@ -1,15 +1,17 @@
 // Says what loose rings should mean, by the same plain geometry, and without a sweep.
 
 import earclip { Mesh, Shape }
-import ./plain { Ring, edges_of, flaw_in_filling, flaw_in_indexes, numbers_of, regions_of, winding }
+import ./plain { Ring, edges_of, flaw_in_filling, flaw_in_indexes, is_dot, numbers_of, regions_of, spots_of, winding }
 
 pub fn is_shape(rings: [Ring]) -> Bool { rings_around(rings) is not none }
 
 // Lists, for each ring, all the others that it lies inside. Returns none if there's no such shape.
+// A dot is inside none.
 pub fn rings_around(rings: [Ring]) -> List<List<Int>>? {
   regions = try regions_of(rings)
   numbers = numbers_of(rings)
   around = numbers.map(ring => {
+    if is_dot(rings[ring]) { return List<Int>() }
     inside = regions.filter(region => region.has(ring))
     numbers.filter(other => other != ring and inside.all(region => region.has(other)))
   })
@@ -30,10 +32,10 @@ pub fn parent_of(ring: Int, around: [List<Int>]) -> Int? {
 // Returns what's wrong with the answer for a valid shape, if anything.
 pub fn flaw_in_shape(shape: Shape, rings: [Ring]) -> Text? {
   around = rings_around(rings) else return "the rings make no shape"
-  spots = rings.flat_map(ring => ring)
+  spots = spots_of(rings)
   if flaw_in_indexes(shape.mesh, spots) is some(flaw) { return flaw }
 
-  outer_rings = numbers_of(rings).filter(ring => around[ring].size % 2 == 0)
+  outer_rings = numbers_of(rings).filter(ring => not is_dot(rings[ring]) and around[ring].size % 2 == 0)
   if shape.parts.map(part => part.outer_ring) != outer_rings { return "the outer rings are wrong" }
 
   var start = 0

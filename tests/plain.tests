@@ -21,6 +21,13 @@ pub fn edges_of(ring: [Spot]) -> List<Segment> {
 
 pub fn double_area(ring: [Spot]) -> Int { edges_of(ring).sum(((a, b)) => cross((0, 0), a, b)) }
 
+pub fn is_dot(ring: [Spot]) -> Bool { Set.of(ring).size == 1 }
+
+// Where each vertex is. A dot touches nothing, so its vertices are put far from all the others.
+pub fn spots_of(rings: [Ring]) -> List<Spot> {
+  rings.flat_map(ring => if is_dot(ring) { ring.map(_ => (-9_999, -9_999)) } else { ring })
+}
+
 // Whether a spot is on the segment from a to b, and isn't one of its ends.
 pub fn is_within(a: Spot, b: Spot, spot: Spot) -> Bool {
   cross(a, b, spot) == 0 and dot(spot, a, b) < 0
@@ -46,15 +53,16 @@ pub fn crosses(first: Segment, second: Segment) -> Bool {
 
 // Whether rings make a polygon, in which a spot in a hole is in the boundary, and in no other hole.
 pub fn is_valid(rings: [Ring]) -> Bool {
+  if rings.any(ring => is_dot(ring)) { return false }
   regions = regions_of(rings) else return false
   regions.all(around => around is [] | [0] | [0, _])
 }
 
 // Lists the rings around each region of the plane, in ascending order. Returns none unless edges
 // meet only at points where one of them ends, and each ring goes around any spot once or not at
-// all.
+// all. A dot is around no region.
 pub fn regions_of(rings: [Ring]) -> List<List<Int>>? {
-  if rings.any(ring => double_area(ring) == 0) { return none }
+  if rings.any(ring => double_area(ring) == 0 and not is_dot(ring)) { return none }
   edges = rings.flat_map(ring => edges_of(ring))
   if edges.any(first => edges.any(second => crosses(first, second))) { return none }
 

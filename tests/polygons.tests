@@ -55,6 +55,16 @@ fn among_spots_of(rings: [Ring], edit rng: random.Rng) -> Ring {
   })
 }
 
+// A ring of one point, which is at or beside another's vertex, or halfway along one of its edges.
+pub fn dot_among(rings: [Ring], edit rng: random.Rng) -> Ring {
+  ring = rings[rng.below(rings.size)]
+  index = rng.below(ring.size)
+  (a, b) = (ring[index], ring[(index + rng.below(2)) % ring.size])
+  reach = rng.below(2)
+  spot = near(((a.0 + b.0) / 2, (a.1 + b.1) / 2), edit rng, reach)
+  List.filled(1 + rng.below(3), spot)
+}
+
 // A few rings of a few vertices each, which are put anywhere, so they seldom make a polygon.
 pub fn scribble(edit rng: random.Rng) -> List<Ring> {
   reach = 1 + rng.below(4)
