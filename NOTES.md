@@ -9,7 +9,7 @@ These hold for both calls. In a shape of loose rings, each part is a polygon.
 1. The triangles fill my polygon exactly: their areas add up to its area, and none overlaps another.
 2. No triangle covers any part of a hole, except to fill an island in it.
 3. Every corner of a triangle is one of my vertices, and none of my points is left out, except by
-   rule 15.
+   rules 15 and 17.
 4. Every triangle winds counterclockwise, and none is flat.
 5. A bridge never crosses an edge or an earlier bridge.
 6. The table names two triangles as neighbors exactly when they share an edge.
@@ -34,6 +34,11 @@ These hold for the choice to skip straight runs, in both calls.
     side of one triangle passes over each such point. A vertex is on a straight run if its ring goes on
     through it in exactly the same direction, where a point that's repeated in a row counts once.
 16. The choice is off unless I ask for it, and then it changes no answer and costs no time.
+
+This holds for a loose ring that has one or more vertices, all at one point.
+
+17. Adding such a ring anywhere among my loose rings changes nothing in the answer but the numbering.
+    So no other rule here counts it as a ring, or its vertices as being at that point.
 
 ## Other rules that a user would notice
 - A polygon or shape with several faults is refused for one of them. The first flat ring is reported

@@ -62,6 +62,11 @@ part's holes are in ascending order, and the ranges follow one another through t
 Triangles of different parts are never neighbors. No rings give no triangles and no parts. A boundary
 and then its holes give the same mesh as they do from `triangulate`.
 
+A ring that has one or more vertices, all at one point, is passed over, since fonts have such stray
+contours. You get what the other rings would get alone, except that rings and vertices still count
+through your whole list. Wherever it lies, it's in no part, touches nothing, and is never a corner or
+named in a refusal. `triangulate` still refuses a boundary or a hole of one point.
+
 ## Leaving out straight runs
 An outline that's traced from a bitmap has a vertex at every pixel, and each one costs a triangle. Pass
 `skip_straight_runs: true` to either call, and it leaves out the points that only mark a place along a
@@ -113,7 +118,7 @@ and the lower of two comes first:
 
 | ShapeProblem | Meaning |
 |-|-|
-| `flat_ring(ring)` | This is the first ring that's empty, or all on one line |
+| `flat_ring(ring)` | This is the first ring that's empty, or has different points all on one line |
 | `edges_cross(a, b)`, `edges_overlap(a, b)` | As above, in one part or between two |
 | `misplaced_ring(vertex)` | A ring through that point goes around some area backward or twice, or lies partly inside another ring and partly outside it |
 
@@ -142,8 +147,8 @@ rely on the checks that are listed next.
 - If the table gives a side no neighbor, the side lies along an edge of one of your rings. With
   `skip_straight_runs`, it may lie along several edges that are in line, with no gap between them.
 - For `triangulate`, the triangles' areas add up exactly to the boundary's, less the holes'.
-- For `triangulate_shape`, every ring is listed in some part, and the parts' ranges follow one another
-  from the first triangle to the last.
+- For `triangulate_shape`, every ring is listed in some part, unless it's all at one point, and the
+  parts' ranges follow one another from the first triangle to the last.
 
 The test of which way three points turn is also proved to be exact for all coordinates.
 
@@ -179,6 +184,7 @@ does repeat some of the package's inner proofs, which can take half a minute the
 - Loose rings are nested rightly, so each part has the right outer ring and holes, in order, and lies
   in the right hole. Its range fills it alone, and has no neighbor in another part.
 - Reordering or reversing loose rings changes neither what's filled nor whether they're refused.
+- Adding a one-point ring among loose rings changes nothing in a shape or a refusal but the numbering.
 - Both calls give the same mesh for a boundary and its holes.
 
 For `triangulate`, all but the bridges and the order of ears are also tested on every ring of five

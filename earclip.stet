@@ -82,6 +82,8 @@ pub fn triangulate<Vertex>(
 // The rings may be in any order, wind either way, nest to any depth and touch at points. Vertices
 // are numbered from 0 through the rings as given, and of those at one point, the first stands for
 // them all. `skip_straight_runs` is as for `triangulate`.
+//
+// A ring whose vertices are all at one point is passed over, but still counts in the numbering.
 pub fn triangulate_shape<Vertex>(
   loose_rings: [List<Vertex>],
   position: fn(Vertex) -> (Int, Int),
@@ -93,8 +95,14 @@ pub fn triangulate_shape<Vertex>(
   // No vertex is invented, and every triangle winds the same way.
   claim if succeeds { mesh.winds_counterclockwise(result.mesh, numbered) }
 
-  // Every ring is in a part, and the parts' ranges follow one another through the whole mesh.
-  claim if succeeds { parts.have_every_ring(result.parts, loose_rings.size) }
+  // Every ring is in a part, unless it's just one point.
+  claim if succeeds {
+    every number, ring in given {
+      rings.is_one_point(ring) or parts.have_ring(result.parts, number)
+    }
+  }
+
+  // The parts' ranges follow one another through the whole mesh.
   claim if succeeds { parts.ranges_follow(result) }
 
   // The areas of each part's triangles add up exactly to its outer ring's, less its holes'.
@@ -111,7 +119,7 @@ pub fn triangulate_shape<Vertex>(
   }
 
   points = read_points(loose_rings, position)
-  ring_list = rings.divide(points, loose_rings.map(ring => ring.size))
+  ring_list = rings.divide(points, loose_rings.map(ring => ring.size), allow_dots: true)
   prove rings.polygon_in(points, ring_list) == given by {
     rings.divides_as_joined(given, ring_list)
   }
@@ -125,7 +133,11 @@ pub fn triangulate_shape<Vertex>(
   // Bridges add corners, so the parts' lists are made again.
   batches = parts.corners_of_each(tracing.outline, tracing.nesting)
   clipping = ears.clip(take tracing.outline, chosen.size, batches)
-  shape = Shape { parts: parts.list(tracing.nesting, clipping.limits), mesh: clipping.mesh }
+  shape = Shape {
+    parts: parts.list(ring_list, tracing.nesting, clipping.limits),
+    mesh: clipping.mesh,
+  }
+
   if not audit.parts_pass(shape, points, ring_list) { panic("each part matches its rings") }
   shape
 }

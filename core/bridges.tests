@@ -20,7 +20,7 @@ fn tracing_with(
   points = given.flat_map(ring => ring.map(((x, y)) => Point { x, y }))
   sweep.trace(
     points,
-    rings.divide(points, given.map(ring => ring.size)),
+    rings.divide(points, given.map(ring => ring.size), allow_dots: true),
     nesting,
     skip_straight_runs,
   )

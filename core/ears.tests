@@ -15,7 +15,8 @@ fn bridged_outline(polygon: [Ring]) -> Outline {
 
 fn outline_with(given: [Ring], nesting: Nesting) -> Outline {
   points = given.flat_map(ring => ring.map(((x, y)) => Point { x, y }))
-  var tracing = sweep.trace(points, rings.divide(points, given.map(ring => ring.size)), nesting)
+  ring_list = rings.divide(points, given.map(ring => ring.size), allow_dots: true)
+  var tracing = sweep.trace(points, ring_list, nesting)
   corners = parts.corners_of_each(tracing.outline, tracing.nesting)
   bridges.build(edit tracing.outline, bridges.choose(tracing.outline, tracing.sight_lines, corners))
   tracing.outline

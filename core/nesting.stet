@@ -5,7 +5,7 @@ const boundary = 0
 // `parent` is the ring directly around this one. A hole is inside an odd number of others.
 data Place { parent: Int?, is_hole: Bool }
 
-// A ring's place is none until it's known.
+// A ring's place is none until it's known. The sweep never meets a dot, so that gets no place.
 pub type Nesting { places: List<Place?> }
   // A hole lies directly in an outer ring.
   claim every entry in @places {
@@ -62,7 +62,7 @@ pub fn Nesting.outer_rings(self) -> List<Int> {
 
   var outer_rings = List<Int>()
   for ring in 0..@ring_count() {
-    if not @is_hole(ring) { outer_rings.push(ring) }
+    if @places[ring] is some(place) and not place.is_hole { outer_rings.push(ring) }
   }
 
   outer_rings

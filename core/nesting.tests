@@ -2,15 +2,20 @@ import ./geometry { Point }
 import ./rings
 import ./sweep
 import ../tests/loose { parent_of, rings_around }
-import ../tests/plain { Ring }
+import ../tests/plain { Ring, is_dot }
 import ../tests/polygons { GridSize, grow_shape, square }
 
-// Returns each ring's parent, and whether it's a hole, or none if the rings are refused.
+// Returns each ring's parent, and whether it's a hole, or none if the rings are refused. A dot
+// has no place, and so no parent.
 fn places_found(shape: [Ring]) -> List<(Int?, Bool)>? {
   points = shape.flat_map(ring => ring.map(((x, y)) => Point { x, y }))
-  ring_list = rings.divide(points, shape.map(ring => ring.size)) catch _ { return none }
+  sizes = shape.map(ring => ring.size)
+  ring_list = rings.divide(points, sizes, allow_dots: true) catch _ { return none }
   tracing = sweep.trace(points, ring_list, Nesting.unknown(shape.size)) catch _ { return none }
-  List.filled_by(shape.size, ring => (tracing.nesting.parent(ring), tracing.nesting.is_hole(ring)))
+  List.filled_by(shape.size, ring => {
+    if is_dot(shape[ring]) { return (none, false) }
+    (tracing.nesting.parent(ring), tracing.nesting.is_hole(ring))
+  })
 }
 
 test "rings are outer rings and holes in turn, from the outside in" {

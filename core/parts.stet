@@ -5,6 +5,7 @@ import ./geometry { Point }
 import ./mesh { Mesh, triangle_area }
 import ./nesting { Nesting }
 import ./outline { Outline }
+import ./rings { Ring }
 
 // The parts are in the order of their outer rings.
 pub data Shape { mesh: Mesh, parts: List<Part> }
@@ -40,11 +41,9 @@ pub spec fn ranges_follow(shape: Shape) -> Bool {
     }
 }
 
-// Whether every ring is the outer ring of some part, or one of its holes.
-pub spec fn have_every_ring(parts: [Part], ring_count: Int) -> Bool {
-  every ring in 0..ring_count {
-    any part in parts { part.outer_ring == ring or part.holes.has(ring) }
-  }
+// Whether a ring is the outer ring of some part, or one of its holes.
+pub spec fn have_ring(parts: [Part], ring: Int) -> Bool {
+  any part in parts { part.outer_ring == ring or part.holes.has(ring) }
 }
 
 // Lists the corners of each part, in ascending order.
@@ -63,8 +62,9 @@ pub fn all_in_one(outline: Outline) -> List<List<Int>> {
 }
 
 // Part p gets the triangles from `limits[p]` up to `limits[p + 1]`.
-pub fn list(nesting: Nesting, limits: [Int]) -> List<Part> {
-  claim have_every_ring(result, nesting.ring_count())
+pub fn list(rings: [Ring], nesting: Nesting, limits: [Int]) -> List<Part> {
+  proved require rings.size == nesting.ring_count()
+  claim every number, ring in rings { ring.is_dot or have_ring(result, number) }
   claim result.size == nesting.outer_rings().size
   claim every number, part in result {
     part.start == limits[number] and part.end == limits[number + 1]
@@ -73,10 +73,12 @@ pub fn list(nesting: Nesting, limits: [Int]) -> List<Part> {
   var holes = List.filled(nesting.ring_count(), List<Int>())
   for ring in 0..nesting.ring_count() {
     invariant every earlier in 0..ring {
-      nesting.has_outer_ring(earlier)
+      rings[earlier].is_dot
+        or nesting.has_outer_ring(earlier)
         or any outer, inside in holes { nesting.has_outer_ring(outer) and inside.has(earlier) }
     }
 
+    if rings[ring].is_dot { continue }
     if nesting.is_hole(ring) { holes[nesting.outer_ring(ring)].push(ring) }
   }
 

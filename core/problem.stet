@@ -29,7 +29,7 @@ pub Problem is Shown {
 // The same for loose rings. It's a type of its own so that neither call has a case that its callers
 // must handle and can never get.
 pub type ShapeProblem =
-  // The vertices of the ring that has this index are all on one line, or there are none.
+  // The ring that has this index is empty, or has different points that are all on one line.
   | flat_ring(Int)
   | edges_cross(Int, Int)
   | edges_overlap(Int, Int)

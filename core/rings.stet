@@ -3,7 +3,12 @@
 import ./geometry { Point, turn }
 import ./problem { ShapeProblem }
 
-pub data Ring { start: Int, end: Int, is_counterclockwise: Bool }
+// A dot has one or more vertices, all at one point. It only takes up its place in the numbering.
+pub data Ring { start: Int, end: Int, is_dot: Bool, is_counterclockwise: Bool }
+
+pub spec fn is_one_point(ring: [Point]) -> Bool {
+  not ring.is_empty() and every point in ring { point == ring[0] }
+}
 
 // The points of each ring.
 pub spec fn polygon_in(points: [Point], rings: [Ring]) -> List<List<Point>> {
@@ -12,11 +17,16 @@ pub spec fn polygon_in(points: [Point], rings: [Ring]) -> List<List<Point>> {
   })
 }
 
-// Divides points into rings of the given sizes.
-pub fn divide(points: [Point], sizes: [Int]) -> List<Ring> fails ShapeProblem {
+// Divides points into rings of the given sizes. A dot is refused as flat, unless `allow_dots`.
+pub fn divide(points: [Point], sizes: [Int], allow_dots: Bool = false) -> List<Ring>
+    fails ShapeProblem {
   claim if succeeds { have_sizes(result, sizes) }
   claim if succeeds {
     every ring in result { 0 <= ring.start <= ring.end <= points.size }
+  }
+
+  claim if succeeds {
+    every ring in result { ring.is_dot == is_one_point(points[ring.start..ring.end]) }
   }
 
   var rings = List<Ring>(), start = 0
@@ -24,8 +34,10 @@ pub fn divide(points: [Point], sizes: [Int]) -> List<Ring> fails ShapeProblem {
     invariant have_sizes(rings, sizes[..number]) and start == sizes[..number].sum()
 
     end = start + size
-    if is_flat(points[start..end]) { fail :flat_ring(number) }
-    rings.push(Ring { start, end, is_counterclockwise: is_counterclockwise(points[start..end]) })
+    ring = points[start..end]
+    is_dot = size > 0 and ring.all(point => point == ring[0])
+    if is_flat(ring) and not (is_dot and allow_dots) { fail :flat_ring(number) }
+    rings.push(Ring { start, end, is_dot, is_counterclockwise: is_counterclockwise(ring) })
     start = end
   }
 
@@ -82,7 +94,7 @@ fn is_flat(ring: [Point]) -> Bool {
 // A ring is counterclockwise if the lowest edge at its least point leads away from that point. The
 // turn there wouldn't do, since a ring may visit the point more than once.
 fn is_counterclockwise(ring: [Point]) -> Bool {
-  least = ring.min() else panic("a ring that isn't flat has points")
+  least = ring.min() else panic("an empty ring is refused")
   var lowest: Point? = none, leads_away = false
   for index, from in ring {
     to = ring[if index + 1 == ring.size { 0 } else { index + 1 }]

@@ -36,7 +36,7 @@ data ActiveEdge { edge: Edge, left_corner: Int, latest_corner: Int }
 
 // The corners are numbered in the order of their points. There's a sight line for each corner that
 // juts out to the left, in that order too. It meets no edge, and no bridge from an earlier corner
-// to one still earlier. Every ring has its place in `nesting`.
+// to one still earlier. Every ring but a dot has its place in `nesting`.
 pub data Tracing { outline: Outline, sight_lines: List<Bridge>, nesting: Nesting }
 
 // `line` has the edges that the line crosses. `ending` and `starting` have those on the left and on
@@ -104,6 +104,7 @@ fn in_sweep_order(points: [Point], rings: [Ring]) -> List<Vertex> {
 
   var vertices = List<Vertex>()
   for number, ring in rings {
+    if ring.is_dot { continue }
     for index in ring.start..ring.end {
       vertices.push(Vertex { point: points[index], index, ring: number })
     }

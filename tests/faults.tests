@@ -1,7 +1,9 @@
 // Judges whether what a refusal names is really at fault, by the same plain geometry.
 
 import earclip { Problem, ShapeProblem }
-import ./plain { Ring, Segment, Spot, cross, crosses, edges_of, is_dot, is_within, numbers_of, spots_of, winding }
+import ./plain {
+  Ring, Segment, Spot, cross, crosses, edges_of, is_dot, is_within, numbers_of, spots_of, winding,
+}
 
 pub fn is_true_of(problem: Problem, rings: [Ring]) -> Bool {
   has_flat_ring = rings.any(ring => is_flat(ring))

@@ -1,7 +1,10 @@
 // Says what loose rings should mean, by the same plain geometry, and without a sweep.
 
 import earclip { Mesh, Shape }
-import ./plain { Ring, edges_of, flaw_in_filling, flaw_in_indexes, is_dot, numbers_of, regions_of, spots_of, winding }
+import ./plain {
+  Ring, edges_of, flaw_in_filling, flaw_in_indexes, is_dot, numbers_of, regions_of, spots_of,
+  winding,
+}
 
 pub fn is_shape(rings: [Ring]) -> Bool { rings_around(rings) is not none }
 
@@ -35,7 +38,8 @@ pub fn flaw_in_shape(shape: Shape, rings: [Ring]) -> Text? {
   spots = spots_of(rings)
   if flaw_in_indexes(shape.mesh, spots) is some(flaw) { return flaw }
 
-  outer_rings = numbers_of(rings).filter(ring => not is_dot(rings[ring]) and around[ring].size % 2 == 0)
+  outer_rings =
+    numbers_of(rings).filter(ring => not is_dot(rings[ring]) and around[ring].size % 2 == 0)
   if shape.parts.map(part => part.outer_ring) != outer_rings { return "the outer rings are wrong" }
 
   var start = 0
