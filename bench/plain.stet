@@ -1,0 +1,82 @@
+// Times both calls on a large, plain outline, with straight runs kept and skipped. It checks each
+// mesh's size and area, and that it came in time. Its argument is the outline's name.
+
+import earclip { Mesh }
+
+type Spot = (Int, Int)
+type Ring = List<Spot>
+type Call = triangulate | triangulate_shape
+type Fault = wrong_mesh | too_slow
+
+const time_limit = 10s
+
+// The counts are of triangles, with straight runs kept and skipped.
+table Outline    | kept: Int | skipped: Int | area: Int {
+  strip          | 200_001   | 200_000      | 150_000
+  staircase      | 200_000   | 200_000      | 5_000_150_000
+  wide_staircase | 200_000   | 200_000      | 15_000_450_000
+}
+
+fn Outline.ring(self) -> Ring {
+  match self {
+    :strip => strip(100_000)
+    :staircase => staircase(100_000)
+    :wide_staircase => staircase(100_000).map(((x, y)) => (3 * x, y))
+  }
+}
+
+// A thin diagonal strip with steps along one side.
+fn strip(steps: Int) -> Ring {
+  side = List.filled_by(2 * steps, i => (i / 2, (i + 1) / 2))
+  side + [(steps, steps), (steps, steps - 1), (0, -1)]
+}
+
+fn staircase(steps: Int) -> Ring {
+  List.filled_by(2 * steps, i => ((i + 1) / 2, i / 2)) + [(steps, steps + 1), (0, steps + 1)]
+}
+
+fn Call.mesh(self, ring: Ring, skip_straight_runs: Bool) -> Mesh {
+  match self {
+    :triangulate => earclip.triangulate(ring, [], spot => spot, skip_straight_runs)
+    :triangulate_shape => earclip.triangulate_shape([ring], spot => spot, skip_straight_runs).mesh
+  }
+}
+
+fn double_area(a: Spot, b: Spot, c: Spot) -> Int {
+  (b.0 - a.0) * (c.1 - a.1) - (b.1 - a.1) * (c.0 - a.0)
+}
+
+fn time_call(outline: Outline, call: Call, skip_straight_runs: Bool) {
+  ring = outline.ring()
+  start = Clock.monotonic()
+  mesh = call.mesh(ring, skip_straight_runs)
+  elapsed = Clock.monotonic() - start
+  runs = if skip_straight_runs { "skipped" } else { "kept" }
+  Console.print("{outline} by {call}, with runs {runs}: {elapsed.ms()} ms")
+
+  count = if skip_straight_runs { outline.skipped } else { outline.kept }
+  areas = mesh.triangles.map(([a, b, c]) => double_area(ring[a], ring[b], ring[c]))
+  if areas.size != count or areas.any(area => area <= 0) or areas.sum() != 2 * outline.area {
+    fail Fault.wrong_mesh
+  }
+
+  if elapsed >= time_limit { fail Fault.too_slow }
+}
+
+fn requested_outline() -> Outline? {
+  [name] = Env.args() else return none
+  Outline.from_name(try name.utf8())
+}
+
+fn main() -> u8 {
+  outline = requested_outline() else {
+    Log.line("give one of {Outline.all}")
+    return 2
+  }
+
+  for call in Call.all {
+    for skip_straight_runs in [false, true] { time_call(outline, call, skip_straight_runs) }
+  }
+
+  0
+}
