@@ -1,11 +1,12 @@
 import earclip
+import random
 import ./bridges
 import ./nesting { Nesting }
 import ./parts
 import ./rings
 import ./sweep
 import ../tests/plain { Ring, numbers_of }
-import ../tests/polygons { GridSize, Slivers, grow, grow_shape }
+import ../tests/polygons { GridSize, Slivers, grow, grow_shape, reoriented, stepped_slants }
 import ../tests/replay { snips_best_ears }
 
 // The outline that clipping starts from, which runs over and back along each bridge.
@@ -112,4 +113,32 @@ test "an ear is checked against few obstacles, whatever the units of x and y" (
   })
 
   expect tries_per_triangle(polygon) < 40
+}
+
+// How many obstacles are looked at for each corner, on average, while a ring is clipped. This also
+// counts the searches that find a corner not to be an ear.
+fn tries_per_corner(ring: Ring) -> Int {
+  var clipper = Clipper.new(bridged_outline([ring]), 0), tries = 0
+  clipper.begin(List.filled_by(clipper.outline.corners.size, corner => corner))
+  while clipper.candidates.pop(is_better) is some(candidate) {
+    if candidate.version != clipper.versions[candidate.corner] { continue }
+    (a, b, c) = clipper.outline.triangle_at(candidate.corner)
+    _ = clipper.obstacle_tree.any_in(Area.triangle(a, b, c), index => {
+      tries += 1
+      point = clipper.obstacles[index]
+      triangle_holds(a, b, c, point) and not [a, b, c].has(point)
+    })
+
+    if clipper.is_ear(candidate.corner) { clipper.snip(candidate.corner) }
+  }
+
+  expect clipper.outline.is_used_up()
+  tries / ring.size
+}
+
+test "steps along a slant keep each search short" (seed: u32) {
+  set_time_limit(120s)
+  var rng = random.new(seed)
+  ring = stepped_slants(edit rng, 4_000)
+  expect tries_per_corner(reoriented(ring, edit rng)) < 40
 }

@@ -140,3 +140,39 @@ fn polar(angle: F64, radius: F64) -> Spot {
     (radius * angle.sin()).to_int() else panic("in range"),
   )
 }
+
+// The same ring, mirrored or turned by right angles, with each axis stretched by up to 3.
+pub fn reoriented(ring: Ring, edit rng: random.Rng) -> Ring {
+  scales = [-3, -1, 1, 3]
+  (x_scale, y_scale) = (scales[rng.below(4)], scales[rng.below(4)])
+  is_flipped = rng.below(2) == 0
+  ring.map(((x, y)) => {
+    if is_flipped { (y * x_scale, x * y_scale) } else { (x * x_scale, y * y_scale) }
+  })
+}
+
+// A few strips side by side, which may be thin or solid. Each has a short pattern of steps that
+// repeats along one side. There are about `size` vertices, here and below.
+pub fn stepped_slants(edit rng: random.Rng, size: Int) -> Ring {
+  // The steepest step comes first, so that none dips across the strip.
+  var pattern = List.filled_by(1 + rng.below(3), _ => (1 + rng.below(4), 1 + rng.below(4)))
+  pattern.sort_by(((run, rise)) => F64(run) / F64(rise))
+  count = 1 + rng.below(3)
+  width = [1, 10, size][rng.below(3)]
+  pitch = width + 20
+  var ring = Ring()
+  for strip in 0..count {
+    var x = strip * pitch, y = 0
+    for _ in 0..size / (2 * count * pattern.size) {
+      for (run, rise) in pattern {
+        ring.extend([(x, y), (x, y + rise)])
+        x += run
+        y += rise
+      }
+    }
+
+    ring.extend([(x, y), (x + width, y), (strip * pitch + width, 0)])
+  }
+
+  ring + [(count * pitch, -5), (0, -5)]
+}
