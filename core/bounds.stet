@@ -12,6 +12,14 @@ pub spec fn Bounds.has(self, point: Point) -> Bool {
   @low.x <= point.x <= @high.x and @low.y <= point.y <= @high.y
 }
 
+// A box around nothing. It's inside out, so its union with another box is that box.
+pub fn Bounds.empty() -> Bounds {
+  (least, most) = (Int.min_value(), Int.max_value())
+  Bounds { low: Point { x: most, y: most }, high: Point { x: least, y: least } }
+}
+
+pub fn Bounds.is_empty(self) -> Bool { @low.x > @high.x }
+
 pub fn Bounds.of(point: Point) -> Bounds { Bounds { low: point, high: point } }
 
 pub fn Bounds.of_triangle(a: Point, b: Point, c: Point) -> Bounds {

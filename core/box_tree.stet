@@ -24,6 +24,11 @@ fn Node.halves(self) -> (Node, Node) {
   (first, second)
 }
 
+fn Node.half_with(self, index: Int) -> Node {
+  (first, second) = @halves()
+  if index < first.end { first } else { second }
+}
+
 // Reorders items so that those under each node will be close together. A tree gives the same
 // answers without this, but slowly. `search_near` estimates the areas that will be searched near an
 // item. Boxes get the same proportions, since a tall, thin area would cross many wide boxes.
@@ -81,8 +86,27 @@ pub fn BoxTree.stretch(edit self, index: Int, point: Point) {
   loop {
     @boxes[node.number] = @boxes[node.number].including(point)
     if node.is_leaf() { return }
-    (first, second) = node.halves()
-    node = if index < first.end { first } else { second }
+    node = node.half_with(index)
+  }
+}
+
+// Shrinks the boxes around an item that's gone. `bounds_of` returns none for every such item.
+pub fn BoxTree.shrink(edit self, index: Int, bounds_of: fn(Int) -> Bounds?) {
+  var node = root(@size)
+  while not node.is_leaf() { node = node.half_with(index) }
+
+  var number = node.number, box = Bounds.empty()
+  for item in node.start..node.end {
+    if bounds_of(item) is some(bounds) { box = box.union(bounds) }
+  }
+
+  while @boxes[number] != box {
+    decreases number
+
+    @boxes[number] = box
+    if number == 0 { return }
+    number = (number - 1) / 2
+    box = @boxes[2 * number + 1].union(@boxes[2 * number + 2])
   }
 }
 
@@ -108,7 +132,7 @@ fn Area.meets(self, box: Bounds) -> Bool {
     }
   }
 
-  if not box.overlaps(@bounds) { return false }
+  if not box.overlaps(@bounds) or box.is_empty() { return false }
   if box.encloses(@bounds) { return true }
   not (box.is_right_of(@a, @b) or box.is_right_of(@b, @c) or box.is_right_of(@c, @a))
 }

@@ -70,3 +70,23 @@ test "an item is found in a place that it was stretched to" (seed: u32) {
   tree.stretch(index, Point { x: 50, y: 50 })
   expect tried_in(tree, Area.segment(Point { x: 40, y: 60 }, Point { x: 60, y: 40 })).has(index)
 }
+
+test "as items go, those that are left are still found, and at last none is tried" (
+  seed: u32,
+  count: u8,
+) {
+  var rng = random.new(seed)
+  points = arranged_points(edit rng, count)
+  var tree = BoxTree.new(points, point => Bounds.of(point))
+  var left = List.filled_by(count, index => index)
+  rng.shuffle(edit left)
+  while left.pop() is some(gone) {
+    expect tried_in(tree, Area.segment(points[gone], points[gone])).has(gone)
+    tree.shrink(gone, index => if left.has(index) { Bounds.of(points[index]) } else { none })
+  }
+
+  (least, most) = (Int.min_value(), Int.max_value())
+  diagonal = Area.segment(Point { x: least, y: least }, Point { x: most, y: most })
+  expect tried_in(tree, diagonal).is_empty()
+  expect points.all(point => tried_in(tree, Area.segment(point, point)).is_empty())
+}

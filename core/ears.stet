@@ -18,9 +18,15 @@ part proofs/ears
 // since, which changes the corner's version.
 data Candidate { score: F64, corner: Int, version: Int }
 
+// A reflex corner, with an estimate of how far the ears near it will reach.
+data Obstacle { corner: Int, point: Point, reach: Extent }
+
+// `obstacles` has the points of a batch's reflex corners, with none for each that's no longer
+// reflex. `obstacle_indexes` says where each corner is in that list, for as long as it's there.
 type Clipper {
   outline: Outline,
-  obstacles: List<Point>,
+  obstacles: List<Point?>,
+  obstacle_indexes: List<Int?>,
   obstacle_tree: BoxTree,
   candidates: Heap<Candidate>,
   versions: List<Int>,
@@ -92,10 +98,10 @@ fn Clipper.new(take outline: Outline, bridge_count: Size) -> Clipper {
   claim result.builder.mesh.triangles.is_empty()
 
   size = outline.corners.size
-  obstacles = List<Point>()
   Clipper {
-    obstacle_tree: BoxTree.new(obstacles, point => Bounds.of(point)),
-    obstacles,
+    obstacle_tree: BoxTree.new(List<Point>(), point => Bounds.of(point)),
+    obstacles: [],
+    obstacle_indexes: List.filled(size, none),
     outline,
     candidates: Heap(),
     versions: List.filled(size, 0),
@@ -105,25 +111,37 @@ fn Clipper.new(take outline: Outline, bridge_count: Size) -> Clipper {
 
 // A loop's ears can only be spoiled by its own corners, so other batches are no obstacle.
 fn Clipper.begin(edit self, batch: [Int]) {
-  @obstacles = find_obstacles(@outline, batch)
-  @obstacle_tree = BoxTree.new(@obstacles, point => Bounds.of(point))
+  found = find_obstacles(@outline, batch)
+  @obstacles = found.map(obstacle => some(obstacle.point))
+  @obstacle_tree = BoxTree.new(found, obstacle => Bounds.of(obstacle.point))
+  for index, obstacle in found { @obstacle_indexes[obstacle.corner] = index }
   for corner in batch { @queue(corner) }
 }
 
 // If a corner's triangle holds any other points, those farthest from the cut include a reflex
 // corner, unless they're a straight run along the cut, which is_ear looks for itself. Snipping only
-// narrows corners, so the points that aren't reflex at the start never have to be searched.
-fn find_obstacles(outline: Outline, corners: [Int]) -> List<Point> {
-  var obstacles = List<(Point, Extent)>()
+// narrows corners, so one that isn't reflex never has to be searched again.
+fn find_obstacles(outline: Outline, corners: [Int]) -> List<Obstacle> {
+  var obstacles = List<Obstacle>()
   for corner in corners {
     if outline.turn_at(corner) != :right { continue }
     (a, b, c) = outline.triangle_at(corner)
-    obstacles.push((b, Bounds.of_triangle(a, b, c).extent()))
+    obstacles.push(Obstacle { corner, point: b, reach: Bounds.of_triangle(a, b, c).extent() })
   }
 
   // Ears can't cross a corner's edges, so those near it tend to run the same way as they do.
-  box_tree.arrange(edit obstacles, ((point, _)) => point, ((_, edges)) => edges)
-  obstacles.map(((point, _)) => point)
+  box_tree.arrange(edit obstacles, obstacle => obstacle.point, obstacle => obstacle.reach)
+  obstacles
+}
+
+// Snipping a row of steps leaves a straight run. If its corners stayed in the tree, and it's
+// slanted, each sliver beside it would pass through all of their boxes.
+fn Clipper.drop_unless_reflex(edit self, corner: Int) {
+  index = @obstacle_indexes[corner] else return
+  if @outline.turn_at(corner) == :right { return }
+  @obstacle_indexes[corner] = none
+  @obstacles[index] = none
+  @obstacle_tree.shrink(index, other => @obstacles[other].map(point => Bounds.of(point)))
 }
 
 fn Clipper.queue(edit self, corner: Int) {
@@ -144,7 +162,7 @@ fn Clipper.is_ear(self, corner: Int) -> Bool {
   if is_between(c, a, beyond) { return false }
 
   not @obstacle_tree.any_in(Area.triangle(a, b, c), index => {
-    point = @obstacles[index]
+    point = @obstacles[index] else return false
     triangle_holds(a, b, c, point) and point != a and point != b and point != c
   })
 }
@@ -175,6 +193,8 @@ fn Clipper.snip(edit self, ear: Int) {
     proof bypass_keeps_pairs(@builder.sides, @outline.edges(), tip.previous, ear, base)
     @builder.add(vertices, [before.cut, tip.cut, base])
     @outline.bypass(ear, base)
+    @drop_unless_reflex(tip.previous)
+    @drop_unless_reflex(tip.next)
     @queue(tip.previous)
     @queue(tip.next)
   }

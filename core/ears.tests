@@ -125,7 +125,7 @@ fn tries_per_corner(ring: Ring) -> Int {
     (a, b, c) = clipper.outline.triangle_at(candidate.corner)
     _ = clipper.obstacle_tree.any_in(Area.triangle(a, b, c), index => {
       tries += 1
-      point = clipper.obstacles[index]
+      point = clipper.obstacles[index] else return false
       triangle_holds(a, b, c, point) and not [a, b, c].has(point)
     })
 
