@@ -15,6 +15,7 @@ table Outline    | kept: Int | skipped: Int | area: Int {
   strip          | 200_001   | 200_000      | 150_000
   staircase      | 200_000   | 200_000      | 5_000_150_000
   wide_staircase | 200_000   | 200_000      | 15_000_450_000
+  bar_chart      | 400_002   | 200_000      | 50_047_441_318_000
 }
 
 fn Outline.ring(self) -> Ring {
@@ -22,6 +23,7 @@ fn Outline.ring(self) -> Ring {
     :strip => strip(100_000)
     :staircase => staircase(100_000)
     :wide_staircase => staircase(100_000).map(((x, y)) => (3 * x, y))
+    :bar_chart => bar_chart(100_000)
   }
 }
 
@@ -33,6 +35,19 @@ fn strip(steps: Int) -> Ring {
 
 fn staircase(steps: Int) -> Ring {
   List.filled_by(2 * steps, i => ((i + 1) / 2, i / 2)) + [(steps, steps + 1), (0, steps + 1)]
+}
+
+// Each wall has two more vertices, 1 from each of its ends.
+fn bar_chart(bars: Int) -> Ring {
+  var ring = Ring(), from = 0
+  for i in 0..=bars {
+    to = if i == bars { 0 } else { 100 * (1 + 7919 * i * i % 1_000_003) }
+    step = (to - from).sign()
+    for y in [from, from + step, to - step, to] { ring.push((10 * i, y)) }
+    from = to
+  }
+
+  ring
 }
 
 fn Call.mesh(self, ring: Ring, skip_straight_runs: Bool) -> Mesh {
