@@ -6,7 +6,9 @@ import ./parts
 import ./rings
 import ./sweep
 import ../tests/plain { Ring, numbers_of }
-import ../tests/polygons { GridSize, Slivers, grow, grow_shape, reoriented, stepped_slants }
+import ../tests/polygons {
+  GridSize, Slivers, bent_teeth, detailed_bars, grow, grow_shape, reoriented, stepped_slants,
+}
 import ../tests/replay { snips_best_ears }
 
 // The outline that clipping starts from, which runs over and back along each bridge.
@@ -140,5 +142,19 @@ test "steps along a slant keep each search short" (seed: u32) {
   set_time_limit(120s)
   var rng = random.new(seed)
   ring = stepped_slants(edit rng, 4_000)
+  expect tries_per_corner(reoriented(ring, edit rng)) < 40
+}
+
+test "long walls keep each search short, whatever vertices are near their ends" (seed: u32) {
+  set_time_limit(120s)
+  var rng = random.new(seed)
+  ring = detailed_bars(edit rng, 4_000)
+  expect tries_per_corner(reoriented(ring, edit rng)) < 40
+}
+
+test "long walls keep each search short, even if they turn and go on another way" (seed: u32) {
+  set_time_limit(120s)
+  var rng = random.new(seed)
+  ring = bent_teeth(edit rng, 4_000)
   expect tries_per_corner(reoriented(ring, edit rng)) < 40
 }

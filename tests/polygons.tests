@@ -176,3 +176,37 @@ pub fn stepped_slants(edit rng: random.Rng, size: Int) -> Ring {
 
   ring + [(count * pitch, -5), (0, -5)]
 }
+
+// Bars of random heights. Each wall has a few more vertices near its ends, on it or just beside it.
+pub fn detailed_bars(edit rng: random.Rng, size: Int) -> Ring {
+  extras = 1 + rng.below(3)
+  bulge = rng.below(3) - 1
+  count = size / (2 + 2 * extras)
+  var heights = List.filled_by(count, i => 10_000 * (i + 1))
+  rng.shuffle(edit heights)
+  var ring = Ring(), from = 0
+  for bar, to in heights + [0] {
+    (x, up) = (10 * bar, (to - from).sign())
+    ring.push((x, from))
+    for gap in 1..=extras { ring.push((x + bulge * up, from + gap * up)) }
+    for gap in reverse 1..=extras { ring.push((x + bulge * up, to - gap * up)) }
+    ring.push((x, to))
+    from = to
+  }
+
+  ring
+}
+
+// Thin teeth that rise from random depths, and then all turn right, and may go much farther.
+pub fn bent_teeth(edit rng: random.Rng, size: Int) -> Ring {
+  (count, height) = (size / 6, 1_000_000)
+  length = height * 10.pow(rng.below(4))
+  var ring = Ring()
+  for x in 0..4 * count by 4 {
+    (bottom, top, end) = (1 + rng.below(height), height + 4 * count - x, length + rng.below(length))
+    ring.extend([(x - 2, bottom), (x, bottom), (x, top), (end, top), (end, top - 2)])
+    ring.push((x + 2, top - 2))
+  }
+
+  ring + [(4 * count - 2, 0), (-2, 0)]
+}
