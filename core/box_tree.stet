@@ -38,17 +38,12 @@ pub fn arrange<T>(edit items: [T], point_of: fn(T) -> Point, search_near: fn(T) 
   node = root(items.size)
   if node.is_leaf() { return }
 
-  var bounds = Bounds.of(point_of(items[0])), searches = Extent { width: 0.0, height: 0.0 }
-  for item in items {
-    bounds = bounds.including(point_of(item))
-    search = search_near(item)
-    searches.width += search.width
-    searches.height += search.height
-  }
+  var bounds = Bounds.of(point_of(items[0]))
+  for item in items { bounds = bounds.including(point_of(item)) }
 
   box = bounds.extent()
   (first, _) = node.halves()
-  if box.width * searches.height >= box.height * searches.width {
+  if items.sum(item => gain_from_narrowing(box, search_near(item))) >= 0.0 {
     sorted.select_nth(edit items, first.end, (a, b) => point_of(a).x < point_of(b).x)
   } else {
     sorted.select_nth(edit items, first.end, (a, b) => point_of(a).y < point_of(b).y)
@@ -56,6 +51,13 @@ pub fn arrange<T>(edit items: [T], point_of: fn(T) -> Point, search_near: fn(T) 
 
   arrange(edit items[..first.end], point_of, search_near)
   arrange(edit items[first.end..], point_of, search_near)
+}
+
+// How much more a search gains from halving a box's width than its height. It's between -1 and 1,
+// so searches that reach far beyond the box can't outvote the rest. The search mustn't be flat.
+fn gain_from_narrowing(box: Extent, search: Extent) -> F64 {
+  (box.width * search.height - box.height * search.width)
+    / ((box.width + search.width) * (box.height + search.height))
 }
 
 pub fn BoxTree.new<T>(items: [T], bounds_of: fn(T) -> Bounds) -> BoxTree {

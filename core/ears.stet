@@ -10,7 +10,7 @@ import ./geometry { Point, is_between, shape_score, triangle_holds }
 import ./mesh {
   Mesh, MeshBuilder, is_open_only_at, neighbors_share_sides, total_area, winds_counterclockwise,
 }
-import ./outline { Outline }
+import ./outline { Corner, Outline }
 
 part proofs/ears
 
@@ -125,13 +125,32 @@ fn find_obstacles(outline: Outline, corners: [Int]) -> List<Obstacle> {
   var obstacles = List<Obstacle>()
   for corner in corners {
     if outline.turn_at(corner) != :right { continue }
-    (a, b, c) = outline.triangle_at(corner)
-    obstacles.push(Obstacle { corner, point: b, reach: Bounds.of_triangle(a, b, c).extent() })
+    obstacles.push(Obstacle {
+      corner,
+      point: outline.point(corner),
+      reach: reach_of(outline, corner),
+    })
   }
 
-  // Ears can't cross a corner's edges, so those near it tend to run the same way as they do.
   box_tree.arrange(edit obstacles, obstacle => obstacle.point, obstacle => obstacle.reach)
   obstacles
+}
+
+// Ears can't cross the walls that leave an obstacle, so those near it tend to run the same way.
+fn reach_of(outline: Outline, obstacle: Int) -> Extent {
+  ahead = wall_from(outline, obstacle, corner => corner.next)
+  behind = wall_from(outline, obstacle, corner => corner.previous)
+  ahead.union(behind).extent()
+}
+
+// A wall goes as far as the next obstacle, so that no short edge can hide a long one beyond it.
+fn wall_from(outline: Outline, obstacle: Int, step: fn(Corner) -> Int) -> Bounds {
+  var corner = obstacle, wall = Bounds.of(outline.point(obstacle))
+  loop {
+    corner = step(outline.corners[corner])
+    wall = wall.including(outline.point(corner))
+    if outline.turn_at(corner) == :right { return wall }
+  }
 }
 
 // Snipping a row of steps leaves a straight run. If its corners stayed in the tree, and it's
