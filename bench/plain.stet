@@ -16,6 +16,7 @@ table Outline    | kept: Int | skipped: Int | area: Int {
   staircase      | 200_000   | 200_000      | 5_000_150_000
   wide_staircase | 200_000   | 200_000      | 15_000_450_000
   bar_chart      | 400_002   | 200_000      | 50_047_441_318_000
+  square_spiral  | 999_998   | 999_998      | 500_005_999_988
 }
 
 fn Outline.ring(self) -> Ring {
@@ -24,6 +25,7 @@ fn Outline.ring(self) -> Ring {
     :staircase => staircase(100_000)
     :wide_staircase => staircase(100_000).map(((x, y)) => (3 * x, y))
     :bar_chart => bar_chart(100_000)
+    :square_spiral => spiral_wall(125_000, 4) + spiral_wall(125_000, 6).reversed()
   }
 }
 
@@ -48,6 +50,13 @@ fn bar_chart(bars: Int) -> Ring {
   }
 
   ring
+}
+
+// It starts at `first` from the center, and is 4 farther out at each lap.
+fn spiral_wall(laps: Int, first: Int) -> Ring {
+  var wall = Ring()
+  for s in first..first + 4 * laps by 4 { wall.extend([(s, -s), (s, s), (-s, s), (-s, -s - 4)]) }
+  wall
 }
 
 fn Call.mesh(self, ring: Ring, skip_straight_runs: Bool) -> Mesh {

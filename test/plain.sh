@@ -4,6 +4,6 @@ set -e
 folder=$(mktemp -d)
 trap 'rm -r "$folder"' EXIT
 stet build bench/plain.stet -o "$folder/plain"
-for outline in strip staircase wide_staircase bar_chart; do
+for outline in strip staircase wide_staircase bar_chart square_spiral; do
   timeout 45 "$folder/plain" $outline
 done
