@@ -7,7 +7,8 @@ import ./rings
 import ./sweep
 import ../tests/plain { Ring, numbers_of }
 import ../tests/polygons {
-  GridSize, Slivers, bent_teeth, detailed_bars, grow, grow_shape, reoriented, stepped_slants,
+  GridSize, Slivers, bent_teeth, detailed_bars, grow, grow_shape, reoriented, square_spiral,
+  stepped_slants,
 }
 import ../tests/replay { snips_best_ears }
 
@@ -156,5 +157,12 @@ test "long walls keep each search short, even if they turn and go on another way
   set_time_limit(120s)
   var rng = random.new(seed)
   ring = bent_teeth(edit rng, 4_000)
+  expect tries_per_corner(reoriented(ring, edit rng)) < 40
+}
+
+test "a large triangle that isn't an ear is soon found out" (seed: u32) {
+  set_time_limit(120s)
+  var rng = random.new(seed)
+  ring = square_spiral(edit rng, 8_000)
   expect tries_per_corner(reoriented(ring, edit rng)) < 40
 }

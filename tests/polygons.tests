@@ -210,3 +210,21 @@ pub fn bent_teeth(edit rng: random.Rng, size: Int) -> Ring {
 
   ring + [(4 * count - 2, 0), (-2, 0)]
 }
+
+// A corridor that winds outward, so nearly every corner's triangle holds half of the laps within.
+pub fn square_spiral(edit rng: random.Rng, size: Int) -> Ring {
+  width = 1 + rng.below(5)
+  pitch = width + 1 + rng.below(5)
+  shear = rng.below(2)
+  walls = [pitch, pitch + width].map(first => {
+    var wall = Ring()
+    for lap in 0..size / 8 {
+      s = first + lap * pitch
+      wall.extend([(s, -s), (s, s), (-s, s), (-s, -s - pitch)])
+    }
+
+    wall
+  })
+
+  (walls[0] + walls[1].reversed()).map(((x, y)) => (x + shear * y, y))
+}
