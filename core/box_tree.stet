@@ -6,6 +6,9 @@ import ./geometry { Point, double_area, squared_distance }
 
 const leaf_size = 8
 
+// A node with up to this many items takes less time to search than to put in order.
+const small_size = 64
+
 // boxes[node.number] is around all of that node's items.
 pub type BoxTree { size: Int, boxes: List<Bounds> }
 
@@ -159,6 +162,42 @@ fn BoxTree.any_under(self, node: Node, area: Area, matches: fn(Int) -> Bool) -> 
   (first, second) = node.halves()
   @any_under(first, area, matches) or @any_under(second, area, matches)
 }
+
+data RankedNode { distance: F64, node: Node }
+
+// The same as `any_in`, but it works outward from `origin`. So a match near there is soon found,
+// however many boxes the rest of the area meets. It may try an item twice.
+pub fn BoxTree.any_from(self, origin: Point, area: Area, matches: fn(Int) -> Bool) -> Bool {
+  if @size == 0 { return false }
+
+  // Taking the nearer half first wouldn't do, since a large box can be near when its items aren't.
+  var waiting = Heap<RankedNode>(), node = root(@size)
+  loop {
+    if node.end - node.start > small_size {
+      (first, second) = node.halves()
+      meets_first = area.meets(@boxes[first.number])
+      meets_second = area.meets(@boxes[second.number])
+      if meets_first and meets_second {
+        // If most of the items match, trying one saves looking for the nearest.
+        if matches(second.start) { return true }
+        for half in [first, second] {
+          distance = squared_distance(origin, @boxes[half.number].nearest_to(origin))
+          waiting.push(RankedNode { distance, node: half }, is_nearer_node)
+        }
+      } else if meets_first or meets_second {
+        node = if meets_first { first } else { second }
+        continue
+      }
+    } else if @any_under(node, area, matches) {
+      return true
+    }
+
+    nearest = waiting.pop(is_nearer_node) else return false
+    node = nearest.node
+  }
+}
+
+fn is_nearer_node(a: RankedNode, b: RankedNode) -> Bool { a.distance < b.distance }
 
 type Lead = node(Node) | item(Int)
 data RankedLead { distance: F64, lead: Lead }

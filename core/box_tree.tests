@@ -35,6 +35,21 @@ test "a search tries every point in its triangle" (seed: u32, count: u8) {
   }
 }
 
+test "a search from any origin tries all that a plain one does" (seed: u32, count: u8) {
+  var rng = random.new(seed)
+  tree = BoxTree.new(arranged_points(edit rng, 3 * Int(count)), point => Bounds.of(point))
+  for _ in 0..10 {
+    area = Area.triangle(random_point(edit rng), random_point(edit rng), random_point(edit rng))
+    var tried = Set<Int>()
+    _ = tree.any_from(random_point(edit rng), area, index => {
+      tried.add(index)
+      false
+    })
+
+    expect tried.has_all(tried_in(tree, area))
+  }
+}
+
 test "a search along a diagonal passes over most of a grid" {
   var points = List.filled_by(10_000, i => Point { x: i % 100, y: i / 100 })
   arrange(edit points, point => point, _ => square)

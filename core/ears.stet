@@ -180,10 +180,15 @@ fn Clipper.is_ear(self, corner: Int) -> Bool {
   (_, _, beyond) = @outline.triangle_at(@outline.corners[corner].next)
   if is_between(c, a, beyond) { return false }
 
-  not @obstacle_tree.any_in(Area.triangle(a, b, c), index => {
+  not @search(a, b, c, index => {
     point = @obstacles[index] else return false
     triangle_holds(a, b, c, point) and point != a and point != b and point != c
   })
+}
+
+// What spoils an ear is usually near its tip, while its cut may graze any number of obstacles.
+fn Clipper.search(self, a: Point, tip: Point, c: Point, matches: fn(Int) -> Bool) -> Bool {
+  @obstacle_tree.any_from(tip, Area.triangle(a, tip, c), matches)
 }
 
 fn Clipper.snip(edit self, ear: Int) {

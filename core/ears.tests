@@ -93,7 +93,7 @@ fn tries_per_triangle(polygon: [Ring]) -> Int {
   mesh = earclip.triangulate(polygon[0], polygon[1..], spot => spot)
   var tries = 0
   for [a, b, c] in mesh.triangles {
-    _ = clipper.obstacle_tree.any_in(Area.triangle(points[a], points[b], points[c]), _ => {
+    _ = clipper.search(points[a], points[b], points[c], _ => {
       tries += 1
       false
     })
@@ -126,7 +126,7 @@ fn tries_per_corner(ring: Ring) -> Int {
   while clipper.candidates.pop(is_better) is some(candidate) {
     if candidate.version != clipper.versions[candidate.corner] { continue }
     (a, b, c) = clipper.outline.triangle_at(candidate.corner)
-    _ = clipper.obstacle_tree.any_in(Area.triangle(a, b, c), index => {
+    _ = clipper.search(a, b, c, index => {
       tries += 1
       point = clipper.obstacles[index] else return false
       triangle_holds(a, b, c, point) and not [a, b, c].has(point)
