@@ -123,7 +123,7 @@ and the lower of two comes first:
 | `misplaced_ring(vertex)` | A ring through that point goes around some area backward or twice, or lies partly inside another ring and partly outside it |
 
 ## Speed
-A million vertices take up to 8 seconds and up to 400 MB on most of the shapes in bench/main.stet, and
+A million vertices take up to about 10 seconds and up to 400 MB on most of the shapes in bench/main.stet, and
 about 20 seconds on a star of thin, random spikes. To time it, run
 `stet build bench/main.stet -o tmp/bench && tmp/bench 100000`.
 
@@ -133,9 +133,25 @@ time them, run `stet build bench/loose.stet -o tmp/loose && tmp/loose nested 500
 With `skip_straight_runs`, a traced square of a million vertices takes about a quarter of a second. To
 time it, run `stet build bench/traced.stet -o tmp/traced && tmp/traced 250000`.
 
-The worst case is quadratic, when a polygon or part packs many slanted slivers of uneven length. The
-benchmark's chart takes a quarter of a second at 100,000 vertices, but half a minute if it's turned by
-45 degrees.
+Steps along a slant, upright bar charts and square spirals take time about in proportion to their size,
+which is 1 to 3 seconds for a million vertices. To time one by both calls, run
+`stet build bench/plain.stet -o tmp/plain && tmp/plain square_spiral`.
+
+**The worst case is quadratic.** It comes when many long, thin, slanted triangles each pass close to many
+inward corners of the same polygon or part, whether their lengths are equal or not. These are the slow
+kinds that we know of, at 100,000 vertices:
+
+| Shape | Slanted | Level or upright |
+|-|-|-|
+| Packed slivers that pass the ends of others, as in the benchmark's chart | 30 s | 0.25 s |
+| A very thin blade with one finely divided edge that curves slightly inward, which is cut into a fan of slivers | 17 s | 0.15 s |
+
+Steps along that curve don't help. The star's time also grows faster than its size. But slivers whose
+inward corners are in straight rows are quick at a slant: turned by 45 degrees, a comb of 25,000 equal
+teeth or a plate with 25,000 equal slots takes under half a second.
+
+Packed, long, thin holes whose ends are scattered are slow to bridge, though that time grows about in
+proportion. 25,000 of them take 2 to 3 seconds upright, and twice that slanted.
 
 ## What's proved, and what's tested
 **Proved** of both calls whenever they return a mesh, with or without `skip_straight_runs`. The proofs
@@ -189,3 +205,6 @@ does repeat some of the package's inner proofs, which can take half a minute the
 
 For `triangulate`, all but the bridges and the order of ears are also tested on every ring of five
 vertices in a 3 by 3 grid.
+
+Speed is only tested too, by timing the large shapes, and by counting the points that ears are checked
+against in random steps, bars, teeth and spirals.
