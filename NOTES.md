@@ -15,7 +15,7 @@ These hold for both calls. In a shape of loose rings, each part is a polygon.
 6. The table names two triangles as neighbors exactly when they share an edge.
 7. A polygon or shape that makes sense is never refused, and one that doesn't is never silently
    filled.
-8. Whatever a refusal names is really at fault.
+8. A ring or an edge that a refusal names is really at fault, and a vertex is at the place of the fault.
 9. Of the ears that are left in a part, the best-shaped is snipped first, to within rounding.
    Well-shaped means that the smallest angle is large.
 
@@ -46,8 +46,6 @@ This holds for a loose ring that has one or more vertices, all at one point.
 - A ring may pass through itself at a vertex, as a pinwheel does, if all its lobes wind the same way.
   Two edges that cross where neither of them ends are always refused.
 - A shared stretch of edge, or a slit of no width, is refused, even between parts.
-- A misplaced ring is named by a point where it goes wrong. As everywhere, the first vertex at that
-  point stands for it, even if that's a vertex of another ring that touches there.
 - A ring that goes around another's pocket, from inside that other ring, is partly inside it and
   partly outside, and so is misplaced.
 - The same input always gives the same mesh, and each part's triangles are in the order they were

@@ -122,6 +122,11 @@ and the lower of two comes first:
 | `edges_cross(a, b)`, `edges_overlap(a, b)` | As above, in one part or between two |
 | `misplaced_ring(vertex)` | A ring through that point goes around some area backward or twice, or lies partly inside another ring and partly outside it |
 
+**In both calls, `misplaced_ring`'s vertex gives the place of the fault, and may belong to another ring
+that touches there.** It's the first of your vertices at that point. The boundary (0,0) (2,0) (4,0) (4,4)
+(0,4) with the stray hole (2,0) (3,-2) (4,-2) is refused at vertex 1, which is the boundary's. So don't
+drop a ring just because it has that vertex, and look at each ring that goes through the point.
+
 ## Speed
 A million vertices take up to about 10 seconds and up to 400 MB on most of the shapes in bench/main.stet, and
 about 20 seconds on a star of thin, random spikes. To time it, run
@@ -146,9 +151,9 @@ kinds that we know of, at 100,000 vertices:
 | Packed slivers that pass the ends of others, as in the benchmark's chart | 30 s | 0.25 s |
 | A very thin blade with one finely divided edge that curves slightly inward, which is cut into a fan of slivers | 17 s | 0.15 s |
 
-Steps along that curve don't help. The star's time also grows faster than its size. But slivers whose
-inward corners are in straight rows are quick at a slant: turned by 45 degrees, a comb of 25,000 equal
-teeth or a plate with 25,000 equal slots takes under half a second.
+That blade is quadratic with steps along its curve too. The star's time also grows faster than its size.
+But slivers whose inward corners are in straight rows are quick at a slant: turned by 45 degrees, a comb
+of 25,000 equal teeth or a plate with 25,000 equal slots takes under half a second.
 
 Packed, long, thin holes whose ends are scattered are slow to bridge, though that time grows about in
 proportion. 25,000 of them take 2 to 3 seconds upright, and twice that slanted.
@@ -195,8 +200,8 @@ does repeat some of the package's inner proofs, which can take half a minute the
 - Of several vertices at one point, only the first is used, even if they're in different rings.
 - No bridge crosses an edge or an earlier bridge.
 - The best-shaped ear is taken first within each part, with or without holes.
-- Rings are refused exactly when they're invalid, and the ring, edges or vertex that a refusal names
-  are really at fault.
+- Rings are refused exactly when they're invalid, and the ring or edges that a refusal names are really
+  at fault. A vertex that it names is at the place of the fault.
 - Loose rings are nested rightly, so each part has the right outer ring and holes, in order, and lies
   in the right hole. Its range fills it alone, and has no neighbor in another part.
 - Reordering or reversing loose rings changes neither what's filled nor whether they're refused.

@@ -10,8 +10,8 @@ pub type Problem =
   | edges_cross(Int, Int)
   // Two edges share more than a point, as the sides of a spike with no width do.
   | edges_overlap(Int, Int)
-  // At this vertex, a hole is outside the boundary or in another hole, or a ring goes around some
-  // area backward or twice.
+  // At this vertex's point, a hole is outside the boundary or in another hole, or a ring goes
+  // around some area backward or twice. The vertex may belong to another ring that touches there.
   | misplaced_ring(Int)
 
 pub Problem is Shown {
@@ -34,7 +34,7 @@ pub type ShapeProblem =
   | edges_cross(Int, Int)
   | edges_overlap(Int, Int)
   // A ring through this vertex's point goes around some area backward or twice, or lies partly
-  // inside another ring and partly outside it.
+  // inside another ring and partly outside it. Here too, the vertex may be a good ring's.
   | misplaced_ring(Int)
 
 pub ShapeProblem is Shown {

@@ -97,6 +97,12 @@ test "a ring that goes around another's pocket is refused" {
   expect shape_of([pocketed, [(0, 0), (10, 2), (10, 10), (2, 10)]]) fails :misplaced_ring(0)
 }
 
+test "a bow tie is named by its knot, even if the vertex there is a good ring's" {
+  good: Ring = [(2, 2), (3, 5), (1, 5)]
+  bow_tie: Ring = [(0, 0), (2, 2), (4, 4), (4, 0), (2, 2), (0, 4)]
+  expect shape_of([good, bow_tie]) fails :misplaced_ring(0)
+}
+
 test "parts can't share a wall" {
   expect shape_of([square(0, 4), [(4, 0), (8, 0), (8, 4), (4, 4)]]) fails :edges_overlap(1, 7)
 }

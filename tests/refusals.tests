@@ -57,6 +57,12 @@ test "a hole that's outside the boundary, around it or in another hole is refuse
   expect square_with([[(1, 1), (9, 1), (1, 9)], [(2, 2), (3, 2), (2, 3)]]) fails :misplaced_ring(7)
 }
 
+test "a stray hole is named by its place, even if the vertex there is the boundary's" {
+  boundary: Ring = [(0, 0), (2, 0), (4, 0), (4, 4), (0, 4)]
+  stray: Ring = [(2, 0), (3, -2), (4, -2)]
+  expect earclip.triangulate(boundary, [stray], spot => spot) fails :misplaced_ring(1)
+}
+
 test "a hole can't hide a boundary that goes around twice" {
   twice: Ring = [(0, 0), (20, 0), (20, 20), (0, 20), (0, 0), (6, 4), (4, 6)]
   hole: Ring = [(0, 0), (15, 5), (5, 15)]
