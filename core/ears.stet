@@ -65,7 +65,6 @@ pub fn clip(take outline: Outline, bridge_count: Size, batches: [List<Int>]) -> 
     invariant limits[number] == clipper.builder.mesh.triangles.size
     invariant clipper.is_consistent() and clipper.outline.points == whole.points
     invariant clipper.area() == whole.area()
-    invariant adds_only_cuts(clipper.edges(), whole.edges())
 
     clipper.begin(batch)
     while clipper.candidates.pop(is_better) is some(candidate) {

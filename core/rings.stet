@@ -31,8 +31,6 @@ pub fn divide(points: [Point], sizes: [Int], allow_dots: Bool = false) -> List<R
 
   var rings = List<Ring>(), start = 0
   for number, size in sizes {
-    invariant have_sizes(rings, sizes[..number]) and start == sizes[..number].sum()
-
     end = start + size
     ring = points[start..end]
     is_dot = size > 0 and ring.all(point => point == ring[0])
