@@ -156,7 +156,8 @@ But slivers whose inward corners are in straight rows are quick at a slant: turn
 of 25,000 equal teeth or a plate with 25,000 equal slots takes under half a second.
 
 Packed, long, thin holes whose ends are scattered are slow to bridge, though that time grows about in
-proportion. 25,000 of them take 2 to 3 seconds upright, and twice that slanted.
+proportion. 25,000 of them take 2 to 3 seconds upright. Slanted, their ears are slow too, and the time
+grows faster: 25,000 take 6 seconds, and 200,000 take 70.
 
 ## What's proved, and what's tested
 **Proved** of both calls whenever they return a mesh, with or without `skip_straight_runs`. The proofs
