@@ -4,9 +4,9 @@ import ./nesting { Nesting }
 import ./parts
 import ./rings
 import ./sweep
-import ../tests/marks { with_marks, without_marks }
-import ../tests/plain { Ring, Segment, crosses, edges_of, flaw_in, is_within }
-import ../tests/polygons { GridSize, grow, grow_shape, specks }
+import ../tests/helpers/random_rings { GridSize, grow, grow_shape, specks }
+import ../tests/helpers/slow_geometry { Ring, Segment, crosses, edges_of, flaw_in, is_within }
+import ../tests/helpers/slow_runs { with_marks, without_marks }
 
 fn tracing_of(polygon: [Ring]) -> sweep.Tracing {
   tracing_with(polygon, Nesting.of_polygon(polygon.size))
@@ -125,7 +125,7 @@ test "skipping straight runs gives the sight lines of the rings without their ma
 }
 
 // Bridges to the nearest vertex seldom get in each other's way, unless distances round to a tie.
-// These coordinates are too large for the plain geometry.
+// These coordinates are too large for the slow geometry.
 test "bridges don't cross when holes are too far off to tell which vertex is nearest" (seed: u32) {
   set_time_limit(120s)
   var rng = random.new(seed)

@@ -5,12 +5,12 @@ import ./nesting { Nesting }
 import ./parts
 import ./rings
 import ./sweep
-import ../tests/plain { Ring, numbers_of }
-import ../tests/polygons {
+import ../tests/helpers/random_rings {
   GridSize, Slivers, bent_teeth, detailed_bars, grow, grow_shape, reoriented, square_spiral,
   stepped_slants,
 }
-import ../tests/replay { snips_best_ears }
+import ../tests/helpers/slow_ears { snips_best_ears }
+import ../tests/helpers/slow_geometry { Ring, numbers_of }
 
 // The outline that clipping starts from, which runs over and back along each bridge.
 fn bridged_outline(polygon: [Ring]) -> Outline {

@@ -1,9 +1,9 @@
 import ./geometry { Point }
 import ./rings
 import ./sweep
-import ../tests/loose { parent_of, rings_around }
-import ../tests/plain { Ring, is_dot }
-import ../tests/polygons { GridSize, grow_shape, square }
+import ../tests/helpers/random_rings { GridSize, grow_shape, square }
+import ../tests/helpers/slow_geometry { Ring, is_dot }
+import ../tests/helpers/slow_shapes { parent_of, rings_around }
 
 // Returns each ring's parent, and whether it's a hole, or none if the rings are refused. A dot
 // has no place, and so no parent.
@@ -31,7 +31,7 @@ test "rings that share their least point are placed from the lowest edge up" {
     == [(1, false), (2, true), (none, false), (none, false)]
 }
 
-test "random rings are placed or refused as the plain geometry says" (seed: u32, grid: GridSize) {
+test "random rings are placed or refused as the slow geometry says" (seed: u32, grid: GridSize) {
   set_time_limit(120s)
   _ = grow_shape(seed, grid, 60, shape => {
     expect places_found(shape) == rings_around(shape).map(around => {

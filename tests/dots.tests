@@ -1,8 +1,8 @@
 // A dot is a ring that has one or more vertices, all at one point.
 
 import earclip { Part, Shape }
-import ./plain { Ring, double_area }
-import ./polygons { square }
+import ./helpers/random_rings { square }
+import ./helpers/slow_geometry { Ring, double_area }
 
 fn shape_of(rings: [Ring], skip_straight_runs: Bool = false) -> Shape {
   earclip.triangulate_shape(rings, spot => spot, skip_straight_runs)

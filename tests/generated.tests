@@ -1,8 +1,8 @@
 import earclip
 import random
-import ./faults { is_true_of }
-import ./plain { Ring, flaw_in, is_valid }
-import ./polygons { GridSize, grow, scribble }
+import ./helpers/random_rings { GridSize, grow, scribble }
+import ./helpers/slow_faults { is_true_of }
+import ./helpers/slow_geometry { Ring, flaw_in, is_valid }
 
 // Returns what the package gets wrong about a polygon, which may or may not be valid.
 fn mistake_on(rings: [Ring]) -> Text? {

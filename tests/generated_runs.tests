@@ -1,13 +1,13 @@
-// Skipping straight runs should be just like never having been given their marks. So the plain
+// Skipping straight runs should be just like never having been given their marks. So the slow
 // geometry judges each mesh against the rings without them, and the rules for bridges and the order
 // of ears carry over from the mesh that those rings get.
 
 import earclip { Mesh, Shape }
 import random
-import ./loose { flaw_in_shape }
-import ./marks { with_marks, without_marks }
-import ./plain { Ring, flaw_in, flaw_in_indexes, spots_of }
-import ./polygons { GridSize, grow, grow_shape, scribble }
+import ./helpers/random_rings { GridSize, grow, grow_shape, scribble }
+import ./helpers/slow_geometry { Ring, flaw_in, flaw_in_indexes, spots_of }
+import ./helpers/slow_runs { with_marks, without_marks }
+import ./helpers/slow_shapes { flaw_in_shape }
 
 // The same triangles, by the numbers that their points have in `bare`, or -1 if they have none.
 fn renumbered(mesh: Mesh, rings: [Ring], bare: [Ring]) -> Mesh {

@@ -1,9 +1,9 @@
 import earclip { Part, Shape, ShapeProblem }
 import random
-import ./faults { is_true_of_shape }
-import ./loose { flaw_in_shape, is_shape }
-import ./plain { Ring, Segment, numbers_of }
-import ./polygons { GridSize, dot_among, grow, grow_shape, scribble, square }
+import ./helpers/random_rings { GridSize, dot_among, grow, grow_shape, scribble, square }
+import ./helpers/slow_faults { is_true_of_shape }
+import ./helpers/slow_geometry { Ring, Segment, numbers_of }
+import ./helpers/slow_shapes { flaw_in_shape, is_shape }
 
 fn shape_of(rings: [Ring]) -> Shape { earclip.triangulate_shape(rings, spot => spot) }
 

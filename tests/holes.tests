@@ -1,5 +1,5 @@
 import earclip { Mesh }
-import ./plain { Ring, flaw_in }
+import ./helpers/slow_geometry { Ring, flaw_in }
 
 fn mesh_of(rings: [Ring]) -> Mesh { earclip.triangulate(rings[0], rings[1..], spot => spot) }
 

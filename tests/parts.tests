@@ -1,6 +1,6 @@
 import earclip { Part, Shape, ShapeProblem }
-import ./plain { Ring, double_area }
-import ./polygons { square }
+import ./helpers/random_rings { square }
+import ./helpers/slow_geometry { Ring, double_area }
 
 fn shape_of(rings: [Ring]) -> Shape { earclip.triangulate_shape(rings, spot => spot) }
 

@@ -1,5 +1,5 @@
 import earclip { Mesh, Problem }
-import ./plain { Ring, Spot }
+import ./helpers/slow_geometry { Ring, Spot }
 
 fn mesh_of(ring: [Spot]) -> Mesh { earclip.triangulate(ring, [], spot => spot) }
 

@@ -1,7 +1,7 @@
 import earclip { Mesh }
-import ./plain { Ring, Spot, double_area, flaw_in, pieces_of }
-import ./polygons { GridSize, grow }
-import ./replay { snips_best_ears }
+import ./helpers/random_rings { GridSize, grow }
+import ./helpers/slow_ears { snips_best_ears }
+import ./helpers/slow_geometry { Ring, Spot, double_area, flaw_in, pieces_of }
 
 fn mesh_of(ring: [Spot]) -> Mesh { earclip.triangulate(ring, [], spot => spot) }
 

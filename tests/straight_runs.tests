@@ -1,6 +1,6 @@
 import earclip { Mesh, Shape }
-import ./plain { Ring, double_area }
-import ./polygons { square }
+import ./helpers/random_rings { square }
+import ./helpers/slow_geometry { Ring, double_area }
 
 fn mesh_of(rings: [Ring]) -> Mesh {
   earclip.triangulate(rings[0], rings[1..], spot => spot, skip_straight_runs: true)

@@ -1,7 +1,7 @@
-// Judges whether what a refusal names is really at fault, by the same plain geometry.
+// Judges whether what a refusal names is really at fault, by the same slow geometry.
 
 import earclip { Problem, ShapeProblem }
-import ./plain {
+import ./slow_geometry {
   Ring, Segment, Spot, cross, crosses, edges_of, is_dot, is_within, numbers_of, spots_of, winding,
 }
 

@@ -1,7 +1,7 @@
-// Says what loose rings should mean, by the same plain geometry, and without a sweep.
+// Says what loose rings should mean, by the same slow geometry, and without a sweep.
 
 import earclip { Mesh, Shape }
-import ./plain {
+import ./slow_geometry {
   Ring, edges_of, flaw_in_filling, flaw_in_indexes, is_dot, numbers_of, regions_of, spots_of,
   winding,
 }

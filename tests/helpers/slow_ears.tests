@@ -1,7 +1,7 @@
 // Judges the order of a mesh's triangles, by snipping them off the polygon's outline once more.
 
 import earclip { Mesh }
-import ./plain { Ring, Spot, cross, dot }
+import ./slow_geometry { Ring, Spot, cross, dot }
 
 // `index` is the place of the ear's tip in the loop with that `number`.
 data Ear { triangle: [Spot; 3], number: Int, index: Int }

@@ -1,8 +1,8 @@
-// Says which points merely mark a place along a straight run, by plain geometry and without a
+// Says which points merely mark a place along a straight run, by slow geometry and without a
 // sweep.
 
 import random
-import ./plain { Ring, Spot, edges_of, is_dot, is_within }
+import ./slow_geometry { Ring, Spot, edges_of, is_dot, is_within }
 
 // The rings as they'd be if those points had never been given.
 pub fn without_marks(rings: [Ring]) -> List<Ring> {

@@ -2,8 +2,8 @@
 
 import math { tau }
 import random
-import ./loose { is_shape }
-import ./plain { Ring, Spot, is_valid }
+import ./slow_geometry { Ring, Spot, is_valid }
+import ./slow_shapes { is_shape }
 
 pub type GridSize = Int where 3 <= it <= 40
 
