@@ -1,10 +1,10 @@
-import earclip
 import random
 import ./bridges
 import ./nesting { Nesting }
 import ./parts
 import ./rings
 import ./sweep
+import ../tests/helpers/calls { mesh_of, shape_of }
 import ../tests/helpers/random_rings {
   GridSize, Slivers, bent_teeth, detailed_bars, grow, grow_shape, reoriented, square_spiral,
   stepped_slants,
@@ -46,7 +46,7 @@ fn loops_of(outline: Outline, part_rings: [Int]) -> List<Ring> {
 }
 
 fn takes_best_ears(polygon: [Ring]) -> Bool {
-  mesh = earclip.triangulate(polygon[0], polygon[1..], spot => spot)
+  mesh = mesh_of(polygon)
   loops = loops_of(bridged_outline(polygon), numbers_of(polygon))
   snips_best_ears(mesh, polygon.flat_map(ring => ring), loops)
 }
@@ -68,7 +68,7 @@ test "the best ear is taken first in random polygons with holes" (seed: u32, gri
 test "the best ear is taken first within each part of a random shape" (seed: u32, grid: GridSize) {
   set_time_limit(120s)
   given = grow_shape(seed, grid, 50, _ => {})
-  shape = earclip.triangulate_shape(given, spot => spot)
+  shape = shape_of(given)
   outline = outline_with(given, Nesting.unknown(given.size))
   for part in shape.parts {
     piece = Mesh { triangles: shape.mesh.triangles[part.start..part.end], neighbors: [] }
@@ -90,7 +90,7 @@ fn tries_per_triangle(polygon: [Ring]) -> Int {
   var clipper = Clipper.new(bridged_outline(polygon), 0)
   clipper.begin(List.filled_by(clipper.outline.corners.size, corner => corner))
   points = clipper.outline.points
-  mesh = earclip.triangulate(polygon[0], polygon[1..], spot => spot)
+  mesh = mesh_of(polygon)
   var tries = 0
   for [a, b, c] in mesh.triangles {
     _ = clipper.search(points[a], points[b], points[c], _ => {

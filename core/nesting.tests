@@ -1,7 +1,8 @@
 import ./geometry { Point }
 import ./rings
 import ./sweep
-import ../tests/helpers/random_rings { GridSize, grow_shape, square }
+import ../tests/helpers/drawing { square }
+import ../tests/helpers/random_rings { GridSize, grow_shape }
 import ../tests/helpers/slow_geometry { Ring, is_dot }
 import ../tests/helpers/slow_shapes { parent_of, rings_around }
 

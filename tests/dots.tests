@@ -1,24 +1,16 @@
 // A dot is a ring that has one or more vertices, all at one point.
 
-import earclip { Part, Shape }
-import ./helpers/random_rings { square }
-import ./helpers/slow_geometry { Ring, double_area }
-
-fn shape_of(rings: [Ring], skip_straight_runs: Bool = false) -> Shape {
-  earclip.triangulate_shape(rings, spot => spot, skip_straight_runs)
-}
-
-fn vertices_in(shape: Shape) -> List<Int> {
-  Set.of(shape.mesh.triangles.flat_map(triangle => triangle)).keys().sorted()
-}
+import earclip { Part }
+import ./helpers/calls { double_area_of, mesh_of, shape_of, vertices_in }
+import ./helpers/drawing { square }
+import ./helpers/slow_geometry { Ring }
 
 test "a dot is passed over, but still counts among the rings and vertices" {
   rings: List<Ring> = [square(0, 10), [(20, 20)], square(2, 8)]
-  spots = rings.flat_map(ring => ring)
   shape = shape_of(rings)
   expect shape.parts == [Part { outer_ring: 0, holes: [2], in_hole: none, start: 0, end: 8 }]
-  expect shape.mesh.triangles.sum(corners => double_area(corners.map(i => spots[i]))) == 2 * 64
-  expect vertices_in(shape) == [0, 1, 2, 3, 5, 6, 7, 8]
+  expect double_area_of(shape.mesh.triangles, rings) == 2 * 64
+  expect vertices_in(shape.mesh.triangles) == [0, 1, 2, 3, 5, 6, 7, 8]
 }
 
 test "a dot by itself gives no triangles and no parts" {
@@ -30,7 +22,7 @@ test "a dot is no corner, even if it's on an edge or comes first at a vertex" {
   rings: List<Ring> = [[(0, 0), (0, 0)], [(2, 0)], [(1, 1)], square(0, 4)]
   shape = shape_of(rings, skip_straight_runs: each(false, true))
   expect shape.parts == [Part { outer_ring: 3, holes: [], in_hole: none, start: 0, end: 2 }]
-  expect vertices_in(shape) == [4, 5, 6, 7]
+  expect vertices_in(shape.mesh.triangles) == [4, 5, 6, 7]
 }
 
 test "a fault after a dot is refused by its own numbers" {
@@ -42,6 +34,6 @@ test "a fault after a dot is refused by its own numbers" {
 
 test "a dot is refused as a boundary or a hole" {
   dot: Ring = [(2, 2)]
-  expect earclip.triangulate(square(0, 4), [dot], spot => spot) fails :flat_hole(0)
-  expect earclip.triangulate(dot, [square(0, 4)], spot => spot) fails :flat_boundary
+  expect mesh_of([square(0, 4), dot]) fails :flat_hole(0)
+  expect mesh_of([dot, square(0, 4)]) fails :flat_boundary
 }

@@ -1,12 +1,13 @@
-import earclip
 import random
+import ./helpers/calls { mesh_of }
+import ./helpers/drawing { stretched }
 import ./helpers/random_rings { GridSize, grow, scribble }
 import ./helpers/slow_faults { is_true_of }
 import ./helpers/slow_geometry { Ring, flaw_in, is_valid }
 
 // Returns what the package gets wrong about a polygon, which may or may not be valid.
 fn mistake_on(rings: [Ring]) -> Text? {
-  mesh = earclip.triangulate(rings[0], rings[1..], spot => spot) catch problem {
+  mesh = mesh_of(rings) catch problem {
     if is_valid(rings) { return "{rings} is refused: {problem}" }
     if not is_true_of(problem, rings) { return "in {rings}, it's untrue that {problem}" }
     return none
@@ -35,19 +36,9 @@ test "rings with many faults are refused for one that they have" (seed: u32) {
   for _ in 0..200 { expect mistake_on(scribble(edit rng)) is none }
 }
 
-// Stretching a polygon doesn't change which triangles fit it, so the small one can judge the mesh.
 test "coordinates can be anywhere in the range of Int" (seed: u32, grid: GridSize) {
   set_time_limit(120s)
   rings = grow(seed, grid, 40, _ => {})
-  coordinates = rings.flat_map(ring => ring.flat_map(((x, y)) => [x, y]))
-  low = coordinates.min() else panic("a polygon has vertices")
-  high = coordinates.max() else panic("a polygon has vertices")
-  widest = (i128(Int.max_value()) - Int.min_value()) / (high - low)
-  x_scale = each(1, widest)
-  y_scale = each(1, widest)
-  mesh = earclip.triangulate(rings[0], rings[1..], ((x, y)) => {
-    (Int(x_scale * (x - low) + Int.min_value()), Int(y_scale * (y - high) + Int.max_value()))
-  })
-
+  mesh = mesh_of(stretched(rings, along_x: each(false, true), along_y: each(false, true)))
   expect flaw_in(mesh, rings) is none
 }

@@ -4,6 +4,8 @@
 
 import earclip { Mesh, Shape }
 import random
+import ./helpers/calls { mesh_of, shape_of }
+import ./helpers/drawing { stretched }
 import ./helpers/random_rings { GridSize, grow, grow_shape, scribble }
 import ./helpers/slow_geometry { Ring, flaw_in, flaw_in_indexes, spots_of }
 import ./helpers/slow_runs { with_marks, without_marks }
@@ -18,8 +20,8 @@ fn renumbered(mesh: Mesh, rings: [Ring], bare: [Ring]) -> Mesh {
 }
 
 fn check_polygon(rings: [Ring]) {
-  _ = earclip.triangulate(rings[0], rings[1..], spot => spot) catch problem {
-    _ = earclip.triangulate(rings[0], rings[1..], spot => spot, skip_straight_runs: true) catch e {
+  _ = mesh_of(rings) catch problem {
+    _ = mesh_of(rings, skip_straight_runs: true) catch e {
       expect e == problem
       return
     }
@@ -27,18 +29,18 @@ fn check_polygon(rings: [Ring]) {
     panic("{rings} is accepted")
   }
 
-  mesh = earclip.triangulate(rings[0], rings[1..], spot => spot, skip_straight_runs: true)
+  mesh = mesh_of(rings, skip_straight_runs: true)
   expect flaw_in_indexes(mesh, rings.flat_map(ring => ring)) is none
 
   bare = without_marks(rings)
   bare_mesh = renumbered(mesh, rings, bare)
   expect flaw_in(bare_mesh, bare) is none
-  expect bare_mesh == earclip.triangulate(bare[0], bare[1..], spot => spot)
+  expect bare_mesh == mesh_of(bare)
 }
 
 fn check_shape(rings: [Ring]) {
-  _ = earclip.triangulate_shape(rings, spot => spot) catch problem {
-    _ = earclip.triangulate_shape(rings, spot => spot, skip_straight_runs: true) catch e {
+  _ = shape_of(rings) catch problem {
+    _ = shape_of(rings, skip_straight_runs: true) catch e {
       expect e == problem
       return
     }
@@ -46,13 +48,13 @@ fn check_shape(rings: [Ring]) {
     panic("{rings} is accepted")
   }
 
-  shape = earclip.triangulate_shape(rings, spot => spot, skip_straight_runs: true)
+  shape = shape_of(rings, skip_straight_runs: true)
   expect flaw_in_indexes(shape.mesh, spots_of(rings)) is none
 
   bare = without_marks(rings)
   bare_shape = Shape { mesh: renumbered(shape.mesh, rings, bare), parts: shape.parts }
   expect flaw_in_shape(bare_shape, bare) is none
-  expect bare_shape == earclip.triangulate_shape(bare, spot => spot)
+  expect bare_shape == shape_of(bare)
 }
 
 test "every ring of five vertices on a 3 by 3 grid loses just its marks, or is refused as before" {
@@ -88,15 +90,7 @@ test "a run can span the whole range of Int" (seed: u32, grid: GridSize) {
   set_time_limit(120s)
   var rng = random.new(seed)
   rings = with_marks(grow_shape(seed, grid, 30, _ => {}), edit rng)
-  coordinates = rings.flat_map(ring => ring.flat_map(((x, y)) => [x, y]))
-  low = coordinates.min() else panic("a shape has vertices")
-  high = coordinates.max() else panic("a shape has vertices")
-  scale = (i128(Int.max_value()) - Int.min_value()) / (high - low)
-  stretched = rings.map(ring => ring.map(((x, y)) => {
-    (Int(scale * (x - low) + Int.min_value()), Int(scale * (y - high) + Int.max_value()))
-  }))
-
-  shape = earclip.triangulate_shape(stretched, spot => spot, skip_straight_runs: true)
+  shape = shape_of(stretched(rings), skip_straight_runs: true)
   bare = without_marks(rings)
   expect flaw_in_shape(Shape { ..shape, mesh: renumbered(shape.mesh, rings, bare) }, bare) is none
 }

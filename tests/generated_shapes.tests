@@ -1,11 +1,11 @@
 import earclip { Part, Shape, ShapeProblem }
 import random
-import ./helpers/random_rings { GridSize, dot_among, grow, grow_shape, scribble, square }
+import ./helpers/calls { mesh_of, shape_of }
+import ./helpers/drawing { square, stretched }
+import ./helpers/random_rings { GridSize, dot_among, grow, grow_shape, scribble }
 import ./helpers/slow_faults { is_true_of_shape }
 import ./helpers/slow_geometry { Ring, Segment, numbers_of }
 import ./helpers/slow_shapes { flaw_in_shape, is_shape }
-
-fn shape_of(rings: [Ring]) -> Shape { earclip.triangulate_shape(rings, spot => spot) }
 
 // Returns what the package gets wrong about some rings, which may or may not make a shape.
 fn mistake_on(rings: [Ring]) -> Text? {
@@ -73,10 +73,7 @@ test "reordering or reversing rings changes neither what's filled nor whether it
 type Answer = filled(Shape) | refused(ShapeProblem)
 
 fn answer_for(rings: [Ring], skip_straight_runs: Bool) -> Answer {
-  shape = earclip.triangulate_shape(rings, spot => spot, skip_straight_runs) catch problem {
-    return :refused(problem)
-  }
-
+  shape = shape_of(rings, skip_straight_runs) catch problem { return :refused(problem) }
   :filled(shape)
 }
 
@@ -137,24 +134,15 @@ test "adding a dot to rings with many faults changes only the numbering" (seed: 
 test "a boundary and its holes give the very same mesh as one part" (seed: u32, grid: GridSize) {
   set_time_limit(120s)
   _ = grow(seed, grid, 80, rings => {
-    mesh = earclip.triangulate(rings[0], rings[1..], spot => spot) catch _ { return }
+    mesh = mesh_of(rings) catch _ { return }
     holes = numbers_of(rings)[1..]
     part = Part { outer_ring: 0, holes, in_hole: none, start: 0, end: mesh.triangles.size }
     expect shape_of(rings) == Shape { mesh, parts: [part] }
   })
 }
 
-// Stretching a shape doesn't change which triangles fit it, so the small one can judge the mesh.
 test "a shape can be anywhere in the range of Int" (seed: u32, grid: GridSize) {
   set_time_limit(120s)
   rings = grow_shape(seed, grid, 30, _ => {})
-  coordinates = rings.flat_map(ring => ring.flat_map(((x, y)) => [x, y]))
-  low = coordinates.min() else panic("a shape has vertices")
-  high = coordinates.max() else panic("a shape has vertices")
-  scale = (i128(Int.max_value()) - Int.min_value()) / (high - low)
-  shape = earclip.triangulate_shape(rings, ((x, y)) => {
-    (Int(scale * (x - low) + Int.min_value()), Int(scale * (y - high) + Int.max_value()))
-  })
-
-  expect flaw_in_shape(shape, rings) is none
+  expect flaw_in_shape(shape_of(stretched(rings)), rings) is none
 }

@@ -1,15 +1,10 @@
-import earclip { Mesh }
+import ./helpers/calls { mesh_of, vertices_in }
+import ./helpers/drawing { moved, square }
 import ./helpers/slow_geometry { Ring, flaw_in }
 
-fn mesh_of(rings: [Ring]) -> Mesh { earclip.triangulate(rings[0], rings[1..], spot => spot) }
-
-fn square(x: Int, y: Int, side: Int) -> Ring {
-  [(x, y), (x + side, y), (x + side, y + side), (x, y + side)]
-}
-
 test "a frame has eight triangles, whichever way its rings wind" {
-  boundary = each(square(0, 0, 9), square(0, 0, 9).reversed())
-  hole = each(square(3, 3, 3), square(3, 3, 3).reversed())
+  boundary = each(square(0, 9), square(0, 9).reversed())
+  hole = each(square(3, 6), square(3, 6).reversed())
   mesh = mesh_of([boundary, hole])
   expect mesh.triangles.size == 8
   expect flaw_in(mesh, [boundary, hole]) is none
@@ -19,7 +14,8 @@ test "a frame has eight triangles, whichever way its rings wind" {
 }
 
 test "holes that line up in rows and columns are all left open" {
-  rings = [square(0, 0, 17)] + List.filled_by(64, i => square(1 + i % 8 * 2, 1 + i / 8 * 2, 1))
+  holes = List.filled_by(64, i => moved(square(1, 2), (i % 8 * 2, i / 8 * 2)))
+  rings = [square(0, 17)] + holes
   mesh = mesh_of(rings)
   expect mesh.triangles.size == 4 * 65 + 2 * 64 - 2
   expect flaw_in(mesh, rings) is none
@@ -29,24 +25,24 @@ test "a hole may touch the boundary" {
   at_a_vertex: Ring = [(0, 0), (5, 2), (2, 5)]
   within_an_edge: Ring = [(5, 0), (7, 3), (3, 3)]
   on_every_side: Ring = [(5, 0), (10, 5), (5, 10), (0, 5)]
-  rings = [square(0, 0, 10), each(at_a_vertex, within_an_edge, on_every_side)]
+  rings = [square(0, 10), each(at_a_vertex, within_an_edge, on_every_side)]
   expect flaw_in(mesh_of(rings), rings) is none
 }
 
 test "holes may touch each other, and enclose an island that has a hole" {
-  around: List<Ring> = [square(1, 4, 3), square(4, 1, 3), square(7, 4, 3), square(4, 7, 3)]
-  rings = [square(0, 0, 11)] + around + [square(5, 5, 1)]
+  around = [(1, 4), (4, 1), (7, 4), (4, 7)].map(corner => moved(square(0, 3), corner))
+  rings = [square(0, 11)] + around + [square(5, 6)]
   expect flaw_in(mesh_of(rings), rings) is none
 }
 
 test "several holes may share their leftmost point" {
   blades: List<Ring> = List.filled_by(4, i => [(1, 5), (8, 1 + 2 * i), (8, 2 + 2 * i)])
-  rings = [square(0, 0, 10)] + blades
+  rings = [square(0, 10)] + blades
   expect flaw_in(mesh_of(rings), rings) is none
 }
 
 test "where rings share a point, the first vertex there stands for them all" {
   // Vertex 4 is at the boundary's vertex 0, and 7 is at the first hole's vertex 5.
-  mesh = mesh_of([square(0, 0, 10), [(0, 0), (5, 2), (2, 5)], [(5, 2), (8, 2), (8, 5)]])
-  expect Set.of(mesh.triangles.flat_map(triangle => triangle)) == Set.of([0, 1, 2, 3, 5, 6, 8, 9])
+  mesh = mesh_of([square(0, 10), [(0, 0), (5, 2), (2, 5)], [(5, 2), (8, 2), (8, 5)]])
+  expect vertices_in(mesh.triangles) == [0, 1, 2, 3, 5, 6, 8, 9]
 }

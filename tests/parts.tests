@@ -1,20 +1,11 @@
 import earclip { Part, Shape, ShapeProblem }
-import ./helpers/random_rings { square }
-import ./helpers/slow_geometry { Ring, double_area }
+import ./helpers/calls { double_area_of, shape_of, vertices_in }
+import ./helpers/drawing { square }
+import ./helpers/slow_geometry { Ring }
 
-fn shape_of(rings: [Ring]) -> Shape { earclip.triangulate_shape(rings, spot => spot) }
-
-// The area of each part's triangles. One that wound clockwise would count against it.
-fn areas_of(shape: Shape, rings: [Ring]) -> List<Int> {
-  spots = rings.flat_map(ring => ring)
-  shape.parts.map(part => {
-    triangles = shape.mesh.triangles[part.start..part.end]
-    triangles.sum(triangle => double_area(triangle.map(vertex => spots[vertex]))) / 2
-  })
-}
-
-fn vertices_in(shape: Shape, start: Int, end: Int) -> List<Int> {
-  Set.of(shape.mesh.triangles[start..end].flat_map(triangle => triangle)).keys().sorted()
+// Twice the area of each part's triangles.
+fn double_areas_of(shape: Shape, rings: [Ring]) -> List<Int> {
+  shape.parts.map(part => double_area_of(shape.mesh.triangles[part.start..part.end], rings))
 }
 
 fn neighbors_of(shape: Shape, triangle: Int) -> List<Int> {
@@ -29,8 +20,8 @@ test "the letter i has two parts, whichever way they wind" {
   rings: List<Ring> = [[(0, 0), (2, 0), (2, 6), (0, 6)], [(0, 8), (0, 10), (2, 10), (2, 8)]]
   shape = shape_of(rings)
   expect shape.parts == [solid(0, 0, 2), solid(1, 2, 4)]
-  expect areas_of(shape, rings) == [12, 4]
-  expect vertices_in(shape, 2, 4) == [4, 5, 6, 7]
+  expect double_areas_of(shape, rings) == [2 * 12, 2 * 4]
+  expect vertices_in(shape.mesh.triangles[2..4]) == [4, 5, 6, 7]
   expect neighbors_of(shape, 2) == [3] and neighbors_of(shape, 3) == [2]
 }
 
@@ -40,15 +31,15 @@ test "an island in a lake is a part of its own, even if it's given first" {
   island = Part { outer_ring: 0, holes: [], in_hole: 1, start: 0, end: 2 }
   shore = Part { outer_ring: 2, holes: [1], in_hole: none, start: 2, end: 10 }
   expect shape.parts == [island, shore]
-  expect areas_of(shape, rings) == [4, 64]
+  expect double_areas_of(shape, rings) == [2 * 4, 2 * 64]
 }
 
 test "a vertex in the middle of another part's edge is a corner of both" {
   rings: List<Ring> = [square(0, 4), [(4, 2), (8, 0), (8, 4)]]
   shape = shape_of(rings)
   expect shape.parts == [solid(0, 0, 3), solid(1, 3, 4)]
-  expect areas_of(shape, rings) == [16, 8]
-  expect vertices_in(shape, 0, 3) == [0, 1, 2, 3, 4]
+  expect double_areas_of(shape, rings) == [2 * 16, 2 * 8]
+  expect vertices_in(shape.mesh.triangles[0..3]) == [0, 1, 2, 3, 4]
   expect neighbors_of(shape, 3).is_empty()
 }
 
@@ -58,8 +49,8 @@ test "a ring in another's pocket is outside it" {
   rings: List<Ring> = [pocketed, [(5, 5), (7, 5), (6, 7)]]
   shape = shape_of(rings)
   expect shape.parts == [solid(0, 0, 6), solid(1, 6, 7)]
-  expect areas_of(shape, rings) == [112, 2]
-  expect not vertices_in(shape, 0, 7).has(4)
+  expect double_areas_of(shape, rings) == [2 * 112, 2 * 2]
+  expect not vertices_in(shape.mesh.triangles[0..7]).has(4)
 }
 
 test "squares may nest deeply" {

@@ -1,44 +1,42 @@
 import earclip { Mesh, Problem }
-import ./helpers/slow_geometry { Ring, Spot }
-
-fn mesh_of(ring: [Spot]) -> Mesh { earclip.triangulate(ring, [], spot => spot) }
+import ./helpers/calls { mesh_of }
+import ./helpers/drawing { square }
+import ./helpers/slow_geometry { Ring }
 
 // The square has vertices 0 to 3, so the holes' start at 4.
-fn square_with(holes: [Ring]) -> Mesh {
-  earclip.triangulate([(0, 0), (10, 0), (10, 10), (0, 10)], holes, spot => spot)
-}
+fn square_with(holes: [Ring]) -> Mesh { mesh_of([square(0, 10)] + holes) }
 
 test "a boundary with no area is refused" {
   ring: Ring = each([], [(1, 1)], [(1, 1), (1, 1), (1, 1)], [(0, 0), (2, 2), (5, 5), (1, 1)])
-  expect mesh_of(ring) fails :flat_boundary
+  expect mesh_of([ring]) fails :flat_boundary
 }
 
 test "a bow tie is refused, with the edges that cross" {
-  expect mesh_of([(0, 0), (4, 4), (4, 0), (0, 4)]) fails :edges_cross(0, 2)
+  expect mesh_of([[(0, 0), (4, 4), (4, 0), (0, 4)]]) fails :edges_cross(0, 2)
 }
 
 test "a bow tie is refused even if it has a vertex at its knot" {
-  expect mesh_of([(0, 0), (2, 2), (4, 4), (4, 0), (2, 2), (0, 4)]) fails :misplaced_ring(1)
-  expect mesh_of([(0, 0), (2, 2), (4, 4), (4, 0), (0, 4)]) fails :misplaced_ring(1)
+  expect mesh_of([[(0, 0), (2, 2), (4, 4), (4, 0), (2, 2), (0, 4)]]) fails :misplaced_ring(1)
+  expect mesh_of([[(0, 0), (2, 2), (4, 4), (4, 0), (0, 4)]]) fails :misplaced_ring(1)
 }
 
 test "a crossing is found even if a hole keeps its edges apart until they meet" {
   bow_tie: Ring = [(0, 0), (8, 8), (8, 0), (0, 8)]
   hole: Ring = [(1, 3), (4, 4), (1, 5)]
-  expect earclip.triangulate(bow_tie, [hole], spot => spot) fails :edges_cross(0, 2)
+  expect mesh_of([bow_tie, hole]) fails :edges_cross(0, 2)
 }
 
 test "edges that cross are refused even if a vertex at the crossing sorts out their sides" {
   pinwheel: Ring = [(-4, 0), (4, 0), (2, 4), (-2, -4), (2, -4), (0, 0), (-2, 4)]
-  expect mesh_of(pinwheel) fails :edges_cross(0, 2)
+  expect mesh_of([pinwheel]) fails :edges_cross(0, 2)
 
   // Here the vertex's own edges lie between the two that cross, all the way from the left.
   turned = pinwheel.map(((x, y)) => (x - y, 2 * x + y))
-  expect mesh_of(turned) fails :edges_cross(0, 2)
+  expect mesh_of([turned]) fails :edges_cross(0, 2)
 }
 
 test "a spike with no width is refused" {
-  expect mesh_of([(0, 0), (4, 0), (9, 0), (4, 0), (0, 4)]) fails :edges_overlap(1, 2)
+  expect mesh_of([[(0, 0), (4, 0), (9, 0), (4, 0), (0, 4)]]) fails :edges_overlap(1, 2)
 }
 
 test "a hole with no area is refused" {
@@ -60,13 +58,13 @@ test "a hole that's outside the boundary, around it or in another hole is refuse
 test "a stray hole is named by its place, even if the vertex there is the boundary's" {
   boundary: Ring = [(0, 0), (2, 0), (4, 0), (4, 4), (0, 4)]
   stray: Ring = [(2, 0), (3, -2), (4, -2)]
-  expect earclip.triangulate(boundary, [stray], spot => spot) fails :misplaced_ring(1)
+  expect mesh_of([boundary, stray]) fails :misplaced_ring(1)
 }
 
 test "a hole can't hide a boundary that goes around twice" {
   twice: Ring = [(0, 0), (20, 0), (20, 20), (0, 20), (0, 0), (6, 4), (4, 6)]
   hole: Ring = [(0, 0), (15, 5), (5, 15)]
-  expect earclip.triangulate(twice, [hole], spot => spot) fails :misplaced_ring(0)
+  expect mesh_of([twice, hole]) fails :misplaced_ring(0)
 }
 
 test "a problem is put into words" {

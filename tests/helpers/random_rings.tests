@@ -2,6 +2,7 @@
 
 import math { tau }
 import random
+import ./drawing { square }
 import ./slow_geometry { Ring, Spot, is_valid }
 import ./slow_shapes { is_shape }
 
@@ -43,8 +44,6 @@ pub fn grow_shape(seed: u32, grid: GridSize, attempts: Int, visit: fn([Ring])) -
 
   rings
 }
-
-pub fn square(low: Int, high: Int) -> Ring { [(low, low), (high, low), (high, high), (low, high)] }
 
 // A ring whose vertices are at or beside those of others, so that it may pass through them there.
 fn among_spots_of(rings: [Ring], edit rng: random.Rng) -> Ring {
