@@ -1,14 +1,12 @@
-import earclip
-import ./nesting { Nesting }
-import ./rings
-import ./sweep
+import ../tests/helpers/calls { shape_of }
+import ../tests/helpers/drawing { square }
+import ../tests/helpers/stages { divided, points_in, trace_polygon }
 
 // A square with a triangular hole. Corners are in the order of their points, so the square's are 0,
 // 1, 5 and 6.
 fn frame() -> (Outline, List<Ring>) {
-  points = [(0, 0), (9, 0), (9, 9), (0, 9), (3, 3), (6, 3), (4, 6)].map(((x, y)) => Point { x, y })
-  ring_list = rings.divide(points, [4, 3])
-  (sweep.trace(points, ring_list, Nesting.of_polygon(2)).outline, ring_list)
+  polygon = [square(0, 9), [(3, 3), (6, 3), (4, 6)]]
+  (trace_polygon(polygon).outline, divided(polygon))
 }
 
 test "the sweep's outline passes" {
@@ -36,9 +34,8 @@ test "parts don't pass if one has another's triangle, or has lost its hole" {
     [(1, 1), (5, 1), (1, 5)],
     [(2, 2), (3, 2), (2, 3)],
   ]
-  points = given.flat_map(ring => ring.map(((x, y)) => Point { x, y }))
-  ring_list = rings.divide(points, [3, 3, 3])
-  shape = earclip.triangulate_shape(given, spot => spot)
+  (points, ring_list) = (points_in(given), divided(given))
+  shape = shape_of(given)
   expect parts_pass(shape, points, ring_list)
 
   var shifted = copy shape

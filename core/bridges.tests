@@ -1,32 +1,14 @@
 import random
 import ./ears
-import ./nesting { Nesting }
 import ./parts
-import ./rings
-import ./sweep
+import ./sweep { Tracing }
+import ../tests/helpers/drawing { square }
 import ../tests/helpers/random_rings { GridSize, grow, grow_shape, specks }
 import ../tests/helpers/slow_geometry { Ring, Segment, crosses, edges_of, flaw_in, is_within }
 import ../tests/helpers/slow_runs { with_marks, without_marks }
+import ../tests/helpers/stages { trace_polygon, trace_shape }
 
-fn tracing_of(polygon: [Ring]) -> sweep.Tracing {
-  tracing_with(polygon, Nesting.of_polygon(polygon.size))
-}
-
-fn tracing_with(
-  given: [Ring],
-  nesting: Nesting,
-  skip_straight_runs: Bool = false,
-) -> sweep.Tracing {
-  points = given.flat_map(ring => ring.map(((x, y)) => Point { x, y }))
-  sweep.trace(
-    points,
-    rings.divide(points, given.map(ring => ring.size), allow_dots: true),
-    nesting,
-    skip_straight_runs,
-  )
-}
-
-fn chosen_for(tracing: sweep.Tracing) -> List<Bridge> {
+fn chosen_for(tracing: Tracing) -> List<Bridge> {
   choose(
     tracing.outline,
     tracing.sight_lines,
@@ -35,7 +17,7 @@ fn chosen_for(tracing: sweep.Tracing) -> List<Bridge> {
 }
 
 // The bridges that are found with only so much effort for each.
-fn shortened(tracing: sweep.Tracing, effort: Int) -> List<Bridge> {
+fn shortened(tracing: Tracing, effort: Int) -> List<Bridge> {
   is_first = first_corners(tracing.outline)
   parts.corners_of_each(tracing.outline, tracing.nesting).flat_map(corners => {
     needed =
@@ -45,7 +27,7 @@ fn shortened(tracing: sweep.Tracing, effort: Int) -> List<Bridge> {
 }
 
 fn bridges_of(polygon: [Ring]) -> List<Segment> {
-  tracing = tracing_of(polygon)
+  tracing = trace_polygon(polygon)
   segments_of(chosen_for(tracing), tracing.outline)
 }
 
@@ -83,7 +65,7 @@ test "sight lines and short bridges can be mixed, when effort runs out" (
 ) {
   set_time_limit(120s)
   polygon = grow(seed, grid, 80, _ => {})
-  tracing = tracing_of(polygon)
+  tracing = trace_polygon(polygon)
   for effort in 0..40 {
     bridges = shortened(tracing, effort)
     expect are_clear(segments_of(bridges, tracing.outline), polygon)
@@ -101,7 +83,7 @@ test "in a shape, a bridge is clear and stays in its part, at any effort" (
 ) {
   set_time_limit(120s)
   shape = grow_shape(seed, grid, 50, _ => {})
-  tracing = tracing_with(shape, Nesting.unknown(shape.size))
+  tracing = trace_shape(shape)
   part_of = tracing.outline.corners.map(corner => tracing.nesting.outer_ring(corner.ring))
   for effort in List.filled_by(40, effort => effort) + [spare_effort] {
     bridges = shortened(tracing, effort)
@@ -118,8 +100,8 @@ test "skipping straight runs gives the sight lines of the rings without their ma
   set_time_limit(120s)
   var rng = random.new(seed)
   marked = with_marks(grow_shape(seed, grid, 50, _ => {}), edit rng)
-  skipped = tracing_with(marked, Nesting.unknown(marked.size), skip_straight_runs: true)
-  bare = tracing_with(without_marks(marked), Nesting.unknown(marked.size))
+  skipped = trace_shape(marked, skip_straight_runs: true)
+  bare = trace_shape(without_marks(marked))
   expect segments_of(skipped.sight_lines, skipped.outline)
     == segments_of(bare.sight_lines, bare.outline)
 }
@@ -130,7 +112,7 @@ test "bridges don't cross when holes are too far off to tell which vertex is nea
   set_time_limit(120s)
   var rng = random.new(seed)
   for _ in 0..100 {
-    tracing = tracing_of(specks(edit rng))
+    tracing = trace_polygon(specks(edit rng))
     ends = chosen_for(tracing).map(bridge => {
       (tracing.outline.point(bridge.from), tracing.outline.point(bridge.to))
     })
@@ -145,7 +127,7 @@ test "a bridge goes to the nearest vertex on its left" {
 }
 
 test "a bridge passes over a nearer vertex that's behind a wall" {
-  boundary: Ring = [(0, 0), (99, 0), (99, 99), (0, 99)]
+  boundary = square(0, 99)
   behind: Ring = [(40, 50), (47, 50), (44, 53)]
   wall: Ring = [(48, 10), (49, 10), (49, 80)]
   bridges = bridges_of([boundary, behind, wall, [(50, 50), (60, 50), (60, 60)]])
@@ -153,7 +135,7 @@ test "a bridge passes over a nearer vertex that's behind a wall" {
 }
 
 test "a hole that touches the boundary needs no bridge, and two that touch share one" {
-  square: Ring = [(0, 0), (9, 0), (9, 9), (0, 9)]
-  expect bridges_of([square, [(5, 0), (7, 3), (3, 3)]]).size == 0
-  expect bridges_of([square, [(2, 2), (4, 4), (2, 4)], [(4, 4), (6, 4), (6, 6)]]).size == 1
+  boundary = square(0, 9)
+  expect bridges_of([boundary, [(5, 0), (7, 3), (3, 3)]]).size == 0
+  expect bridges_of([boundary, [(2, 2), (4, 4), (2, 4)], [(4, 4), (6, 4), (6, 6)]]).size == 1
 }

@@ -1,9 +1,7 @@
 import random
 import ./bridges
-import ./nesting { Nesting }
 import ./parts
-import ./rings
-import ./sweep
+import ./sweep { Tracing }
 import ../tests/helpers/calls { mesh_of, shape_of }
 import ../tests/helpers/random_rings {
   GridSize, Slivers, bent_teeth, detailed_bars, grow, grow_shape, reoriented, square_spiral,
@@ -11,16 +9,10 @@ import ../tests/helpers/random_rings {
 }
 import ../tests/helpers/slow_ears { snips_best_ears }
 import ../tests/helpers/slow_geometry { Ring, numbers_of }
+import ../tests/helpers/stages { trace_polygon, trace_shape }
 
 // The outline that clipping starts from, which runs over and back along each bridge.
-fn bridged_outline(polygon: [Ring]) -> Outline {
-  outline_with(polygon, Nesting.of_polygon(polygon.size))
-}
-
-fn outline_with(given: [Ring], nesting: Nesting) -> Outline {
-  points = given.flat_map(ring => ring.map(((x, y)) => Point { x, y }))
-  ring_list = rings.divide(points, given.map(ring => ring.size), allow_dots: true)
-  var tracing = sweep.trace(points, ring_list, nesting)
+fn bridged_outline(take tracing: Tracing) -> Outline {
   corners = parts.corners_of_each(tracing.outline, tracing.nesting)
   bridges.build(edit tracing.outline, bridges.choose(tracing.outline, tracing.sight_lines, corners))
   tracing.outline
@@ -47,7 +39,7 @@ fn loops_of(outline: Outline, part_rings: [Int]) -> List<Ring> {
 
 fn takes_best_ears(polygon: [Ring]) -> Bool {
   mesh = mesh_of(polygon)
-  loops = loops_of(bridged_outline(polygon), numbers_of(polygon))
+  loops = loops_of(bridged_outline(trace_polygon(polygon)), numbers_of(polygon))
   snips_best_ears(mesh, polygon.flat_map(ring => ring), loops)
 }
 
@@ -69,7 +61,7 @@ test "the best ear is taken first within each part of a random shape" (seed: u32
   set_time_limit(120s)
   given = grow_shape(seed, grid, 50, _ => {})
   shape = shape_of(given)
-  outline = outline_with(given, Nesting.unknown(given.size))
+  outline = bridged_outline(trace_shape(given))
   for part in shape.parts {
     piece = Mesh { triangles: shape.mesh.triangles[part.start..part.end], neighbors: [] }
     loops = loops_of(outline, part.holes + [part.outer_ring])
@@ -79,15 +71,15 @@ test "the best ear is taken first within each part of a random shape" (seed: u32
 
 test "a batch is used up before the next is begun, even if the next has better ears" {
   // Corners are in the order of their points, and where the lobes meet the square's comes first.
-  outline = bridged_outline([[(0, 0), (90, 0), (99, 0), (99, 9), (90, 9), (90, 0), (0, 1)]])
-  clipping = clip(outline, 0, [[0, 1, 3], [2, 4, 5, 6]])
+  lobes: Ring = [(0, 0), (90, 0), (99, 0), (99, 9), (90, 9), (90, 0), (0, 1)]
+  clipping = clip(trace_polygon([lobes]).outline, 0, [[0, 1, 3], [2, 4, 5, 6]])
   expect clipping.limits == [0, 1, 3]
   expect clipping.mesh.triangles[0].sorted() == [0, 1, 6]
 }
 
 // How many obstacles are looked at to find that a triangle is an ear, on average.
 fn tries_per_triangle(polygon: [Ring]) -> Int {
-  var clipper = Clipper.new(bridged_outline(polygon), 0)
+  var clipper = Clipper.new(bridged_outline(trace_polygon(polygon)), 0)
   clipper.begin(List.filled_by(clipper.outline.corners.size, corner => corner))
   points = clipper.outline.points
   mesh = mesh_of(polygon)
@@ -121,7 +113,7 @@ test "an ear is checked against few obstacles, whatever the units of x and y" (
 // How many obstacles are looked at for each corner, on average, while a ring is clipped. This also
 // counts the searches that find a corner not to be an ear.
 fn tries_per_corner(ring: Ring) -> Int {
-  var clipper = Clipper.new(bridged_outline([ring]), 0), tries = 0
+  var clipper = Clipper.new(bridged_outline(trace_polygon([ring])), 0), tries = 0
   clipper.begin(List.filled_by(clipper.outline.corners.size, corner => corner))
   while clipper.candidates.pop(is_better) is some(candidate) {
     if candidate.version != clipper.versions[candidate.corner] { continue }

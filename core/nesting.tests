@@ -1,18 +1,13 @@
-import ./geometry { Point }
-import ./rings
-import ./sweep
 import ../tests/helpers/drawing { square }
 import ../tests/helpers/random_rings { GridSize, grow_shape }
 import ../tests/helpers/slow_geometry { Ring, is_dot }
 import ../tests/helpers/slow_shapes { parent_of, rings_around }
+import ../tests/helpers/stages { trace_shape }
 
 // Returns each ring's parent, and whether it's a hole, or none if the rings are refused. A dot
 // has no place, and so no parent.
 fn places_found(shape: [Ring]) -> List<(Int?, Bool)>? {
-  points = shape.flat_map(ring => ring.map(((x, y)) => Point { x, y }))
-  sizes = shape.map(ring => ring.size)
-  ring_list = rings.divide(points, sizes, allow_dots: true) catch _ { return none }
-  tracing = sweep.trace(points, ring_list, Nesting.unknown(shape.size)) catch _ { return none }
+  tracing = trace_shape(shape) catch _ { return none }
   List.filled_by(shape.size, ring => {
     if is_dot(shape[ring]) { return (none, false) }
     (tracing.nesting.parent(ring), tracing.nesting.is_hole(ring))

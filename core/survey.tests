@@ -1,6 +1,5 @@
-import ./nesting { Nesting }
-import ./rings
-import ./sweep
+import ../tests/helpers/slow_geometry { Ring }
+import ../tests/helpers/stages { trace_polygon }
 
 fn at(x: Int, y: Int) -> Point { Point { x, y } }
 
@@ -13,10 +12,9 @@ test "a vertex blocks a bridge that would pass over it, but not one that ends th
 }
 
 test "bridges that land on one corner all stay in the way of later ones" {
-  boundary = [at(0, 0), at(90, -90), at(90, 90)]
-  holes = [at(20, -9), at(21, -9), at(21, -8), at(30, 9), at(31, 9), at(31, 8)]
-  points = boundary[..] + holes
-  traced = sweep.trace(points, rings.divide(points, [3, 3, 3]), Nesting.of_polygon(3)).outline
+  boundary: Ring = [(0, 0), (90, -90), (90, 90)]
+  holes: List<Ring> = [[(20, -9), (21, -9), (21, -8)], [(30, 9), (31, 9), (31, 8)]]
+  traced = trace_polygon([boundary] + holes).outline
   var survey = Survey.new(traced, List.filled_by(9, corner => corner)), effort = 1_000
   (from, to) = (at(10, 0), at(10, each(-8, 8)))
   expect survey.is_clear(from, to, edit effort)
