@@ -1,3 +1,5 @@
+// The slow geometry judges `triangulate_shape`'s answers for generated rings.
+
 import earclip { Part, Shape, ShapeProblem }
 import random
 import ./helpers/calls { mesh_of, shape_of }

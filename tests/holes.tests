@@ -1,3 +1,5 @@
+// `triangulate`, given holes.
+
 import ./helpers/calls { mesh_of, vertices_in }
 import ./helpers/drawing { moved, square }
 import ./helpers/slow_geometry { Ring, flaw_in }

@@ -1,3 +1,5 @@
+// How `triangulate_shape` sorts loose rings into parts, and what it refuses.
+
 import earclip { Part, Shape, ShapeProblem }
 import ./helpers/calls { double_area_of, shape_of, vertices_in }
 import ./helpers/drawing { square }

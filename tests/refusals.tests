@@ -1,3 +1,5 @@
+// What `triangulate` refuses, and how it says so.
+
 import earclip { Mesh, Problem }
 import ./helpers/calls { mesh_of }
 import ./helpers/drawing { square }

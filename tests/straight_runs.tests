@@ -1,3 +1,5 @@
+// `skip_straight_runs`, in both calls.
+
 import earclip
 import ./helpers/calls { double_area_of, mesh_of, shape_of, vertices_in }
 import ./helpers/drawing { square }

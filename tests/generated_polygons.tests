@@ -1,3 +1,5 @@
+// The slow geometry judges `triangulate`'s answers for generated rings.
+
 import random
 import ./helpers/calls { mesh_of }
 import ./helpers/drawing { stretched }

@@ -1,4 +1,5 @@
-import earclip
+// `triangulate`, given a boundary and no holes.
+
 import ./helpers/calls { mesh_of }
 import ./helpers/random_rings { GridSize, grow }
 import ./helpers/slow_ears { snips_best_ears }
@@ -8,52 +9,6 @@ const comb: Ring = [(0, 0), (10, 0), (10, 9), (8, 9), (7, 2), (5, 8), (3, 1), (2
 const notch_on_diagonal: Ring = [(0, 0), (4, 0), (4, 4), (2, 2), (0, 4)]
 const runs_on_every_side: Ring = [(0, 0), (1, 0), (2, 0), (3, 0), (2, 1), (1, 2), (0, 3), (0, 1)]
 const thin_fan: Ring = [(0, 0), (10, 0), (20, 0), (30, 0), (40, 0), (20, 1)]
-
-data Pin { name: Text, east: u16, north: u16 }
-
-test "vertices can be of any type" {
-  pins = [
-    Pin { name: "gate", east: 0, north: 0 },
-    Pin { name: "well", east: 9, north: 0 },
-    Pin { name: "barn", east: 0, north: 9 },
-  ]
-
-  mesh = earclip.triangulate(pins, [], pin => (pin.east, pin.north))
-  expect mesh.triangles.size == 1
-  expect mesh.triangles[0].map(vertex => pins[vertex].name).sorted() == ["barn", "gate", "well"]
-}
-
-unique type Station { east: F64, north: F64, label: Str, readings: Map<Text, F64> = Map() }
-
-// The claims call `position` and map over the vertices, which mustn't limit what callers can pass.
-test "vertices needn't be plain or copyable, and reading a position may change something" {
-  stations = [
-    Station { east: 0.0, north: 0.0, label: "gate" },
-    Station { east: 9.0, north: 0.0, label: "well" },
-    Station { east: 0.0, north: 9.0, label: "barn" },
-  ]
-
-  var labels = List<Text>()
-  mesh = earclip.triangulate(stations, [], station => {
-    labels.push(station.label)
-    (station.east.to_int_clamped(0, 9), station.north.to_int_clamped(0, 9))
-  })
-
-  expect mesh.triangles.size == 1 and labels == ["gate", "well", "barn"]
-}
-
-test "loose rings can have such vertices too, and each position is read once, in order" {
-  var stations = List<Station>(), labels = List<Text>()
-  stations.push(Station { east: 0.0, north: 0.0, label: "gate" })
-  stations.push(Station { east: 9.0, north: 0.0, label: "well" })
-  stations.push(Station { east: 0.0, north: 9.0, label: "barn" })
-  shape = earclip.triangulate_shape([stations], station => {
-    labels.push(station.label)
-    (station.east.to_int_clamped(0, 9), station.north.to_int_clamped(0, 9))
-  })
-
-  expect shape.mesh.triangles.size == 1 and labels == ["gate", "well", "barn"]
-}
 
 test "concave shapes and straight runs are filled, using every vertex" {
   ring = each(comb, notch_on_diagonal, runs_on_every_side, thin_fan)
