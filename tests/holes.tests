@@ -48,3 +48,10 @@ test "where rings share a point, the first vertex there stands for them all" {
   mesh = mesh_of([square(0, 10), [(0, 0), (5, 2), (2, 5)], [(5, 2), (8, 2), (8, 5)]])
   expect vertices_in(mesh.triangles) == [0, 1, 2, 3, 5, 6, 8, 9]
 }
+
+test "a square with a triangular hole gets just these triangles, in this order" {
+  mesh = mesh_of([square(0, 9), [(3, 3), (6, 3), (4, 6)]])
+  expect mesh.triangles
+    == [[4, 0, 1], [3, 0, 4], [3, 4, 6], [2, 3, 6], [1, 2, 6], [5, 4, 1], [1, 6, 5]]
+  expect mesh.neighbors[0] == [1, none, 5]
+}

@@ -1,14 +1,9 @@
 // How `triangulate_shape` sorts loose rings into parts, and what it refuses.
 
 import earclip { Part, Shape, ShapeProblem }
-import ./helpers/calls { double_area_of, shape_of, vertices_in }
+import ./helpers/calls { double_areas_of, shape_of, vertices_in }
 import ./helpers/drawing { square }
 import ./helpers/slow_geometry { Ring }
-
-// Twice the area of each part's triangles.
-fn double_areas_of(shape: Shape, rings: [Ring]) -> List<Int> {
-  shape.parts.map(part => double_area_of(shape.mesh.triangles[part.start..part.end], rings))
-}
 
 fn neighbors_of(shape: Shape, triangle: Int) -> List<Int> {
   shape.mesh.neighbors[triangle].filter_map(neighbor => neighbor)
@@ -43,6 +38,14 @@ test "a vertex in the middle of another part's edge is a corner of both" {
   expect double_areas_of(shape, rings) == [2 * 16, 2 * 8]
   expect vertices_in(shape.mesh.triangles[0..3]) == [0, 1, 2, 3, 4]
   expect neighbors_of(shape, 3).is_empty()
+}
+
+test "a hole that touches every side leaves one part, in pieces that aren't neighbors" {
+  rings: List<Ring> = [square(0, 10), [(5, 0), (10, 5), (5, 10), (0, 5)]]
+  shape = shape_of(rings, skip_straight_runs: each(false, true))
+  expect shape.parts == [Part { outer_ring: 0, holes: [1], in_hole: none, start: 0, end: 4 }]
+  expect double_areas_of(shape, rings) == [2 * 50]
+  expect shape.mesh.neighbors == [[none, none, none]; 4]
 }
 
 const pocketed: Ring = [(0, 0), (12, 0), (12, 12), (0, 12), (0, 0), (4, 8), (8, 8), (8, 4)]
@@ -98,6 +101,10 @@ test "a bow tie is named by its knot, even if the vertex there is a good ring's"
 
 test "parts can't share a wall" {
   expect shape_of([square(0, 4), [(4, 0), (8, 0), (8, 4), (4, 4)]]) fails :edges_overlap(1, 7)
+}
+
+test "a ring that's given twice is refused" {
+  expect shape_of([square(0, 4), square(0, 4)]) fails :edges_overlap(0, 4)
 }
 
 test "a flat ring is put into words" {

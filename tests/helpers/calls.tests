@@ -22,3 +22,8 @@ pub fn double_area_of(triangles: [[Int; 3]], rings: [Ring]) -> Int {
   spots = rings.flat_map(ring => ring)
   triangles.sum(triangle => double_area(triangle.map(vertex => spots[vertex])))
 }
+
+// Twice the area of each part's triangles.
+pub fn double_areas_of(shape: Shape, rings: [Ring]) -> List<Int> {
+  shape.parts.map(part => double_area_of(shape.mesh.triangles[part.start..part.end], rings))
+}
