@@ -32,17 +32,23 @@ pub spec fn is_along(polygon: [List<Point>], p: Point, q: Point) -> Bool {
   }
 }
 
-// Whether the segment pq lies along one edge or, if `may_join`, along several that are in line.
-pub spec fn is_along_run(polygon: [List<Point>], may_join: Bool, p: Point, q: Point) -> Bool {
+// Whether the segment pq lies along one edge or, if straight runs are skipped, along several that
+// are in line.
+pub spec fn is_along_run(
+  polygon: [List<Point>],
+  skip_straight_runs: Bool,
+  p: Point,
+  q: Point,
+) -> Bool {
   opaque
 
   decreases grid_distance(p, q)
 
   is_along(polygon, p, q)
-    or (may_join and any joint: Point {
+    or (skip_straight_runs and any joint: Point {
       divides(p, q, joint)
-        and is_along_run(polygon, may_join, p, joint)
-        and is_along_run(polygon, may_join, joint, q)
+        and is_along_run(polygon, skip_straight_runs, p, joint)
+        and is_along_run(polygon, skip_straight_runs, joint, q)
     })
 }
 

@@ -55,20 +55,20 @@ spec fn is_shared_back(mesh: Mesh, triangle: Int, side: Int) -> Bool {
   }
 }
 
-// Whether each side that has no neighbor lies along an edge of a polygon or, if `may_join`, along
-// several that are in line.
+// Whether each side that has no neighbor lies along an edge of a polygon or, if straight runs are
+// skipped, along several that are in line.
 pub spec fn is_open_only_along(
   mesh: Mesh,
   points: [Point],
   polygon: [List<Point>],
-  may_join: Bool,
+  skip_straight_runs: Bool,
 ) -> Bool {
   mesh.neighbors.size == mesh.triangles.size and every triangle, vertices in mesh.triangles {
     every side in 0..3 {
       if mesh.neighbors[triangle][side] is none {
         points.get(vertices[side]) is some(from)
           and points.get(vertices[(side + 1) % 3]) is some(to)
-          and is_along_run(polygon, may_join, from, to)
+          and is_along_run(polygon, skip_straight_runs, from, to)
       }
     }
   }

@@ -44,15 +44,15 @@ pub spec fn Outline.has_no_cuts(self) -> Bool {
   every corner in @corners { corner.cut is none }
 }
 
-// Whether each edge lies along one of a polygon's or, if `may_join`, along several that are in
-// line. That leaves out the edges of corners that stand alone.
-pub spec fn Outline.follows(self, polygon: [List<Point>], may_join: Bool) -> Bool {
+// Whether each edge lies along one of a polygon's or, if straight runs are skipped, along several
+// that are in line. That leaves out the edges of corners that stand alone.
+pub spec fn Outline.follows(self, polygon: [List<Point>], skip_straight_runs: Bool) -> Bool {
   every index, corner in @corners {
     corner.next == index
       or (@corners.get(corner.next) is some(after)
         and @points.get(corner.vertex) is some(from)
         and @points.get(after.vertex) is some(to)
-        and is_along_run(polygon, may_join, from, to))
+        and is_along_run(polygon, skip_straight_runs, from, to))
   }
 }
 

@@ -21,7 +21,8 @@ part proofs/sweep
 
 data Vertex { point: Point, index: Int, ring: Int }
 
-data Edge {
+// An edge of one of the caller's rings, or what's left of it to the right of a touching point.
+data RingEdge {
   left: Point,
   right: Point,
   ring: Int,
@@ -32,7 +33,7 @@ data Edge {
 // An edge on the line. If it fills above, then `latest_corner` is the last corner that the line
 // passed between this edge and the next one up. Nothing lies between that corner and the line.
 // `left_corner` is at the edge's left end, or farther back along its run if that end was skipped.
-data ActiveEdge { edge: Edge, left_corner: Int, latest_corner: Int }
+data ActiveEdge { edge: RingEdge, left_corner: Int, latest_corner: Int }
 
 // The corners are numbered in the order of their points. There's a sight line for each corner that
 // juts out to the left, in that order too. It meets no edge, and no bridge from an earlier corner
@@ -47,8 +48,8 @@ type Sweep {
   nesting: Nesting,
   line: CursorList<ActiveEdge>,
   ending: List<ActiveEdge>,
-  starting: List<Edge>,
-  skips_straight_runs: Bool,
+  starting: List<RingEdge>,
+  skip_straight_runs: Bool,
   polygon: ProofOnly<List<List<Point>>>,  // The points of each ring.
 }
 
@@ -75,7 +76,7 @@ pub fn trace(
     line: CursorList.new(),
     ending: [],
     starting: [],
-    skips_straight_runs: skip_straight_runs,
+    skip_straight_runs,
   }
 
   for stop in vertices.chunks_by(vertex => vertex.point) {
@@ -84,7 +85,7 @@ pub fn trace(
     sweep.take_ending_edges(stop[0].point)
     sweep.find_starting_edges(stop, rings)
     sweep.check_new_neighbors(stop[0].index)
-    if sweep.skips_straight_runs and sweep.only_marks_a_run(stop[0].point) {
+    if sweep.skip_straight_runs and sweep.only_marks_a_run(stop[0].point) {
       sweep.pass_over()
     } else {
       sweep.add_corners(stop[0].index)
@@ -115,18 +116,22 @@ fn in_sweep_order(points: [Point], rings: [Ring]) -> List<Vertex> {
   vertices
 }
 
-fn Edge.side_of(self, point: Point) -> Turn { turn(@left, @right, point) }
+fn RingEdge.side_of(self, point: Point) -> Turn { turn(@left, @right, point) }
 
-fn Edge.reaches(self, point: Point) -> Bool { point == @right or is_between(@left, @right, point) }
+fn RingEdge.reaches(self, point: Point) -> Bool {
+  point == @right or is_between(@left, @right, point)
+}
 
-fn Edge.fills_above(self, nesting: Nesting) -> Bool { @encloses_above != nesting.is_hole(@ring) }
+fn RingEdge.fills_above(self, nesting: Nesting) -> Bool {
+  @encloses_above != nesting.is_hole(@ring)
+}
 
 // The innermost ring around what's just above the edge, if there's any.
-fn Edge.ring_above(self, nesting: Nesting) -> Int? {
+fn RingEdge.ring_above(self, nesting: Nesting) -> Int? {
   if @encloses_above { @ring } else { nesting.parent(@ring) }
 }
 
-fn Edge.ring_below(self, nesting: Nesting) -> Int? {
+fn RingEdge.ring_below(self, nesting: Nesting) -> Int? {
   if @encloses_above { nesting.parent(@ring) } else { @ring }
 }
 
@@ -143,7 +148,7 @@ fn Sweep.take_ending_edges(edit self, point: Point) {
     proof pieces_are_along(@polygon, active.edge.left, active.edge.right, point)
     spec start = @outline.point(active.left_corner)
     proof run_reaches(
-      @polygon, @skips_straight_runs, start, active.edge.left, active.edge.right, point,
+      @polygon, @skip_straight_runs, start, active.edge.left, active.edge.right, point,
     )
     @ending.push(active)
     @line.remove_next()
@@ -168,7 +173,7 @@ fn Sweep.find_starting_edges(edit self, stop: [Vertex], rings: [Ring]) fails Sha
     edge = active.edge
     if edge.right == point { continue }
     if @starting.first() is some(other) { fail crossing(edge, other) }
-    @starting.push(Edge { ..edge, left: point })
+    @starting.push(RingEdge { ..edge, left: point })
   }
 
   // A repeated vertex makes an edge of no length, which neither test lets in.
@@ -178,7 +183,7 @@ fn Sweep.find_starting_edges(edit self, stop: [Vertex], rings: [Ring]) fails Sha
     proof edge_is_along(@outline.points, rings, vertex.ring, ring.before(vertex.index))
     after = @outline.points[ring.after(vertex.index)]
     if after > point {
-      @starting.push(Edge {
+      @starting.push(RingEdge {
         left: point,
         right: after,
         ring: vertex.ring,
@@ -190,7 +195,7 @@ fn Sweep.find_starting_edges(edit self, stop: [Vertex], rings: [Ring]) fails Sha
     name = ring.before(vertex.index)
     before = @outline.points[name]
     if before > point {
-      @starting.push(Edge {
+      @starting.push(RingEdge {
         left: point,
         right: before,
         ring: vertex.ring,
@@ -212,7 +217,7 @@ fn Sweep.find_starting_edges(edit self, stop: [Vertex], rings: [Ring]) fails Sha
 // Two edges are neighbors on the line before they can cross, so only neighbors need checking. They
 // also have to agree on which ring is around what's between them.
 fn Sweep.check_new_neighbors(edit self, vertex: Int) fails ShapeProblem {
-  var below: Edge? = @line.previous()?.edge
+  var below: RingEdge? = @line.previous()?.edge
   for edge in @starting {
     // A ring is first met at the lowest edge of its least point, so what's below is outside it.
     @nesting.place_if_new(edge.ring, below?.ring_above(@nesting))
@@ -223,7 +228,7 @@ fn Sweep.check_new_neighbors(edit self, vertex: Int) fails ShapeProblem {
   @check_neighbors(below, @line.next()?.edge, vertex)
 }
 
-fn Sweep.check_neighbors(self, below: Edge?, above: Edge?, vertex: Int) fails ShapeProblem {
+fn Sweep.check_neighbors(self, below: RingEdge?, above: RingEdge?, vertex: Int) fails ShapeProblem {
   if below is some(a) and above is some(b) and crosses(a.left, a.right, b.left, b.right) {
     fail crossing(a, b)
   }
@@ -231,7 +236,7 @@ fn Sweep.check_neighbors(self, below: Edge?, above: Edge?, vertex: Int) fails Sh
   if below?.ring_above(@nesting) != above?.ring_below(@nesting) { fail :misplaced_ring(vertex) }
 }
 
-fn crossing(a: Edge, b: Edge) -> ShapeProblem {
+fn crossing(a: RingEdge, b: RingEdge) -> ShapeProblem {
   :edges_cross(min(a.name, b.name), max(a.name, b.name))
 }
 

@@ -13,32 +13,33 @@ spec fn ActiveEdge.is_anchored(
   self,
   outline: Outline,
   polygon: [List<Point>],
-  may_join: Bool,
+  skip_straight_runs: Bool,
 ) -> Bool {
   is_along(polygon, @edge.left, @edge.right)
     and outline.corners.get(@left_corner) is some(corner)
     and outline.points.get(corner.vertex) is some(start)
     and (start == @edge.left
-      or (may_join
+      or (skip_straight_runs
         and is_on(start, @edge.right, @edge.left)
-        and are_joined(polygon, may_join, start, @edge.left)))
+        and are_joined(polygon, skip_straight_runs, start, @edge.left)))
 }
 
 // Whether the outline may have an edge between two points, going either way.
-spec fn are_joined(polygon: [List<Point>], may_join: Bool, p: Point, q: Point) -> Bool {
-  is_along_run(polygon, may_join, p, q) and is_along_run(polygon, may_join, q, p)
+spec fn are_joined(polygon: [List<Point>], skip_straight_runs: Bool, p: Point, q: Point) -> Bool {
+  is_along_run(polygon, skip_straight_runs, p, q)
+    and is_along_run(polygon, skip_straight_runs, q, p)
 }
 
 spec fn Sweep.is_on_track(self) -> Bool {
-  @outline.follows(@polygon, @skips_straight_runs)
-    and @line.all(active => active.is_anchored(@outline, @polygon, @skips_straight_runs))
+  @outline.follows(@polygon, @skip_straight_runs)
+    and @line.all(active => active.is_anchored(@outline, @polygon, @skip_straight_runs))
 }
 
 spec fn Sweep.are_ending_at(self, point: Point) -> Bool {
   every active in @ending {
     @outline.corners.get(active.left_corner) is some(corner)
       and @outline.points.get(corner.vertex) is some(start)
-      and are_joined(@polygon, @skips_straight_runs, start, point)
+      and are_joined(@polygon, @skip_straight_runs, start, point)
       and is_along(@polygon, point, active.edge.right)
   }
 }
@@ -91,7 +92,7 @@ proof fn pieces_are_along(polygon: [List<Point>], left: Point, right: Point, poi
 // A run from `start` to `left` can be carried on to any point of the edge that goes straight on.
 proof fn run_reaches(
   polygon: [List<Point>],
-  may_join: Bool,
+  skip_straight_runs: Bool,
   start: Point,
   left: Point,
   right: Point,
@@ -99,8 +100,10 @@ proof fn run_reaches(
 ) {
   require is_along(polygon, left, right), is_on(left, right, point)
   require start == left
-    or (may_join and is_on(start, right, left) and are_joined(polygon, may_join, start, left))
-  claim are_joined(polygon, may_join, start, point)
+    or (skip_straight_runs
+      and is_on(start, right, left)
+      and are_joined(polygon, skip_straight_runs, start, left))
+  claim are_joined(polygon, skip_straight_runs, start, point)
 
   pieces_are_along(polygon, left, right, point)
   if start != left and point != left {
