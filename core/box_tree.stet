@@ -2,7 +2,8 @@
 
 import sorted
 import ./bounds { Bounds, Extent }
-import ./geometry { Point, double_area, squared_distance }
+import ./geometry { Point, double_area }
+import ./nearest_first { NearestFirst }
 
 const leaf_size = 8
 
@@ -19,6 +20,8 @@ data Node { number: Int, start: Int, end: Int }
 fn root(size: Int) -> Node { Node { number: 0, start: 0, end: size } }
 
 fn Node.is_leaf(self) -> Bool { @end - @start <= leaf_size }
+
+fn Node.is_small(self) -> Bool { @end - @start <= small_size }
 
 fn Node.halves(self) -> (Node, Node) {
   middle = @start + (@end - @start) / 2
@@ -163,46 +166,49 @@ fn BoxTree.any_under(self, node: Node, area: Area, matches: fn(Int) -> Bool) -> 
   @any_under(first, area, matches) or @any_under(second, area, matches)
 }
 
-data RankedNode { distance: F64, node: Node }
-
 // The same as `any_in`, but it works outward from `origin`. So a match near there is soon found,
 // however many boxes the rest of the area meets. It may try an item twice.
 pub fn BoxTree.any_from(self, origin: Point, area: Area, matches: fn(Int) -> Bool) -> Bool {
   if @size == 0 { return false }
 
   // Taking the nearer half first wouldn't do, since a large box can be near when its items aren't.
-  var waiting = Heap<RankedNode>(), node = root(@size)
+  var waiting = NearestFirst<Node>.new(origin), node = root(@size)
   loop {
-    if node.end - node.start > small_size {
-      (first, second) = node.halves()
-      meets_first = area.meets(@boxes[first.number])
-      meets_second = area.meets(@boxes[second.number])
-      if meets_first and meets_second {
+    match @descend(node, area) {
+      :dead_end => {}
+      :small(small) => if @any_under(small, area, matches) { return true }
+      :fork(first, second) => {
         // If most of the items match, trying one saves looking for the nearest.
         if matches(second.start) { return true }
-        for half in [first, second] {
-          distance = squared_distance(origin, @boxes[half.number].nearest_to(origin))
-          waiting.push(RankedNode { distance, node: half }, is_nearer_node)
-        }
-      } else if meets_first or meets_second {
-        node = if meets_first { first } else { second }
-        continue
+        waiting.push(first, @boxes[first.number])
+        waiting.push(second, @boxes[second.number])
       }
-    } else if @any_under(node, area, matches) {
-      return true
     }
 
-    nearest = waiting.pop(is_nearer_node) else return false
-    node = nearest.node
+    node = waiting.pop() else return false
   }
 }
 
-fn is_nearer_node(a: RankedNode, b: RankedNode) -> Bool { a.distance < b.distance }
+// An area meets neither half at a dead end, and both at a fork.
+type Descent = dead_end | small(Node) | fork(Node, Node)
+
+// Goes down through large nodes for as long as the area meets just one of their halves.
+fn BoxTree.descend(self, top: Node, area: Area) -> Descent {
+  var node = top
+  while not node.is_small() {
+    (first, second) = node.halves()
+    match (area.meets(@boxes[first.number]), area.meets(@boxes[second.number])) {
+      (true, false) => node = first
+      (false, true) => node = second
+      (true, true) => return :fork(first, second)
+      (false, false) => return :dead_end
+    }
+  }
+
+  :small(node)
+}
 
 type Lead = node(Node) | item(Int)
-data RankedLead { distance: F64, lead: Lead }
-
-fn is_nearer(a: RankedLead, b: RankedLead) -> Bool { a.distance < b.distance }
 
 // Tries the items whose points are less than `origin`, nearest first, and returns one that matches.
 pub fn BoxTree.nearest_before(
@@ -211,18 +217,18 @@ pub fn BoxTree.nearest_before(
   point_of: fn(Int) -> Point,
   matches: fn(Int) -> Bool,
 ) -> Int? {
-  var leads = Heap<RankedLead>()
-  if @size > 0 { follow(edit leads, :node(root(@size)), @boxes[0], origin) }
-  while leads.pop(is_nearer) is some(nearest) {
-    match nearest.lead {
+  var leads = NearestFirst<Lead>.new(origin)
+  if @size > 0 { queue_if_before(edit leads, :node(root(@size)), @boxes[0]) }
+  while leads.pop() is some(lead) {
+    match lead {
       :item(index) => if matches(index) { return index }
       :node(node) if node.is_leaf() => for index in node.start..node.end {
-        follow(edit leads, :item(index), Bounds.of(point_of(index)), origin)
+        queue_if_before(edit leads, :item(index), Bounds.of(point_of(index)))
       }
       :node(node) => {
         (first, second) = node.halves()
-        follow(edit leads, :node(first), @boxes[first.number], origin)
-        follow(edit leads, :node(second), @boxes[second.number], origin)
+        queue_if_before(edit leads, :node(first), @boxes[first.number])
+        queue_if_before(edit leads, :node(second), @boxes[second.number])
       }
     }
   }
@@ -230,10 +236,6 @@ pub fn BoxTree.nearest_before(
   none
 }
 
-fn follow(edit leads: Heap<RankedLead>, lead: Lead, box: Bounds, origin: Point) {
-  if box.low >= origin { return }
-  leads.push(
-    RankedLead { distance: squared_distance(origin, box.nearest_to(origin)), lead },
-    is_nearer,
-  )
+fn queue_if_before(edit leads: NearestFirst<Lead>, lead: Lead, box: Bounds) {
+  if box.low < leads.origin { leads.push(lead, box) }
 }
