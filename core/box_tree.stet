@@ -19,14 +19,22 @@ data Node { number: Int, start: Int, end: Int }
 
 fn root(size: Int) -> Node { Node { number: 0, start: 0, end: size } }
 
+// Nodes are numbered a level at a time, from 0 at the root.
+fn half_numbers(number: Int) -> (Int, Int) { (2 * number + 1, 2 * number + 2) }
+
+fn parent_number(number: Int) -> Int? {
+  if number == 0 { none } else { (number - 1) / 2 }
+}
+
 fn Node.is_leaf(self) -> Bool { @end - @start <= leaf_size }
 
 fn Node.is_small(self) -> Bool { @end - @start <= small_size }
 
 fn Node.halves(self) -> (Node, Node) {
   middle = @start + (@end - @start) / 2
-  first = Node { number: 2 * @number + 1, start: @start, end: middle }
-  second = Node { number: 2 * @number + 2, start: middle, end: @end }
+  (first_number, second_number) = half_numbers(@number)
+  first = Node { number: first_number, start: @start, end: middle }
+  second = Node { number: second_number, start: middle, end: @end }
   (first, second)
 }
 
@@ -112,9 +120,9 @@ pub fn BoxTree.shrink(edit self, index: Int, bounds_of: fn(Int) -> Bounds?) {
     decreases number
 
     @boxes[number] = box
-    if number == 0 { return }
-    number = (number - 1) / 2
-    box = @boxes[2 * number + 1].union(@boxes[2 * number + 2])
+    number = parent_number(number) else return
+    (first, second) = half_numbers(number)
+    box = @boxes[first].union(@boxes[second])
   }
 }
 
