@@ -74,6 +74,8 @@ fn gain_from_narrowing(box: Extent, search: Extent) -> F64 {
     / ((box.width + search.width) * (box.height + search.height))
 }
 
+pub fn BoxTree.empty() -> BoxTree { BoxTree { size: 0, boxes: [] } }
+
 pub fn BoxTree.new<T>(items: [T], bounds_of: fn(T) -> Bounds) -> BoxTree {
   var tree = BoxTree { size: items.size, boxes: [] }
   if not items.is_empty() { _ = tree.fit(root(items.size), items, bounds_of) }

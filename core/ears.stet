@@ -3,14 +3,13 @@
 // An ear is a convex corner whose triangle holds no other point, even on its outline. Counting the
 // outline is what copes with straight runs: no cut passes over a vertex, so no flat loop is left.
 
-import ./bounds { Bounds, Extent }
-import ./box_tree { Area, BoxTree }
 import ./edges { Edge, adds_only_cuts, are_matched, are_paired }
-import ./geometry { Point, is_between, shape_score, triangle_holds }
+import ./geometry { is_between, shape_score }
 import ./mesh {
   Mesh, MeshBuilder, is_open_only_at, neighbors_share_sides, total_area, winds_counterclockwise,
 }
-import ./outline { Corner, Outline }
+import ./obstacles { Obstacles }
+import ./outline { Outline }
 
 part proofs/ears
 
@@ -18,16 +17,9 @@ part proofs/ears
 // since, which changes the corner's version.
 data Candidate { score: F64, corner: Int, version: Int }
 
-// A reflex corner, with an estimate of how far the ears near it will reach.
-data Obstacle { corner: Int, point: Point, reach: Extent }
-
-// `obstacles` has the points of a batch's reflex corners, with none for each that's no longer
-// reflex. `obstacle_indexes` says where each corner is in that list, for as long as it's there.
 type Clipper {
   outline: Outline,
-  obstacles: List<Point?>,
-  obstacle_indexes: List<Int?>,
-  obstacle_tree: BoxTree,
+  obstacles: Obstacles,
   candidates: Heap<Candidate>,
   versions: List<Int>,
   builder: MeshBuilder,
@@ -98,10 +90,8 @@ fn Clipper.new(take outline: Outline, bridge_count: Size) -> Clipper {
 
   size = outline.corners.size
   Clipper {
-    obstacle_tree: BoxTree.new(List<Point>(), point => Bounds.of(point)),
-    obstacles: [],
-    obstacle_indexes: List.filled(size, none),
     outline,
+    obstacles: Obstacles.new(size),
     candidates: Heap(),
     versions: List.filled(size, 0),
     builder: MeshBuilder.new(bridge_count),
@@ -110,56 +100,8 @@ fn Clipper.new(take outline: Outline, bridge_count: Size) -> Clipper {
 
 // A loop's ears can only be spoiled by its own corners, so other batches are no obstacle.
 fn Clipper.begin(edit self, batch: [Int]) {
-  found = find_obstacles(@outline, batch)
-  @obstacles = found.map(obstacle => some(obstacle.point))
-  @obstacle_tree = BoxTree.new(found, obstacle => Bounds.of(obstacle.point))
-  for index, obstacle in found { @obstacle_indexes[obstacle.corner] = index }
+  @obstacles.gather(@outline, batch)
   for corner in batch { @queue(corner) }
-}
-
-// If a corner's triangle holds any other points, those farthest from the cut include a reflex
-// corner, unless they're a straight run along the cut, which is_ear looks for itself. Snipping only
-// narrows corners, so one that isn't reflex never has to be searched again.
-fn find_obstacles(outline: Outline, corners: [Int]) -> List<Obstacle> {
-  var obstacles = List<Obstacle>()
-  for corner in corners {
-    if outline.turn_at(corner) != :right { continue }
-    obstacles.push(Obstacle {
-      corner,
-      point: outline.point(corner),
-      reach: reach_of(outline, corner),
-    })
-  }
-
-  box_tree.arrange(edit obstacles, obstacle => obstacle.point, obstacle => obstacle.reach)
-  obstacles
-}
-
-// Ears can't cross the walls that leave an obstacle, so those near it tend to run the same way.
-fn reach_of(outline: Outline, obstacle: Int) -> Extent {
-  ahead = wall_from(outline, obstacle, corner => corner.next)
-  behind = wall_from(outline, obstacle, corner => corner.previous)
-  ahead.union(behind).extent()
-}
-
-// A wall goes as far as the next obstacle, so that no short edge can hide a long one beyond it.
-fn wall_from(outline: Outline, obstacle: Int, step: fn(Corner) -> Int) -> Bounds {
-  var corner = obstacle, wall = Bounds.of(outline.point(obstacle))
-  loop {
-    corner = step(outline.corners[corner])
-    wall = wall.including(outline.point(corner))
-    if outline.turn_at(corner) == :right { return wall }
-  }
-}
-
-// Snipping a row of steps leaves a straight run. If its corners stayed in the tree, and it's
-// slanted, each sliver beside it would pass through all of their boxes.
-fn Clipper.drop_unless_reflex(edit self, corner: Int) {
-  index = @obstacle_indexes[corner] else return
-  if @outline.turn_at(corner) == :right { return }
-  @obstacle_indexes[corner] = none
-  @obstacles[index] = none
-  @obstacle_tree.shrink(index, other => @obstacles[other].map(point => Bounds.of(point)))
 }
 
 fn Clipper.queue(edit self, corner: Int) {
@@ -176,18 +118,9 @@ fn Clipper.is_ear(self, corner: Int) -> Bool {
   (a, b, c) = @outline.triangle_at(corner)
   if not @outline.is_convex(corner) { return false }
 
+  // A straight run along the cut has no reflex corner, so it isn't among the obstacles.
   (_, _, beyond) = @outline.triangle_at(@outline.corners[corner].next)
-  if is_between(c, a, beyond) { return false }
-
-  not @search(a, b, c, index => {
-    point = @obstacles[index] else return false
-    triangle_holds(a, b, c, point) and point != a and point != b and point != c
-  })
-}
-
-// What spoils an ear is usually near its tip, while its cut may graze any number of obstacles.
-fn Clipper.search(self, a: Point, tip: Point, c: Point, matches: fn(Int) -> Bool) -> Bool {
-  @obstacle_tree.any_from(tip, Area.triangle(a, tip, c), matches)
+  not is_between(c, a, beyond) and not @obstacles.any_in(a, b, c)
 }
 
 fn Clipper.snip(edit self, ear: Int) {
@@ -216,8 +149,8 @@ fn Clipper.snip(edit self, ear: Int) {
     proof bypass_keeps_pairs(@builder.sides, @outline.edges(), tip.previous, ear, base)
     @builder.add(vertices, [before.cut, tip.cut, base])
     @outline.bypass(ear, base)
-    @drop_unless_reflex(tip.previous)
-    @drop_unless_reflex(tip.next)
+    @obstacles.drop_unless_reflex(@outline, tip.previous)
+    @obstacles.drop_unless_reflex(@outline, tip.next)
     @queue(tip.previous)
     @queue(tip.next)
   }

@@ -1,5 +1,6 @@
 import random
 import ./bridges
+import ./obstacles { tries_for }
 import ./parts
 import ./sweep { Tracing }
 import ../tests/helpers/calls { mesh_of, shape_of }
@@ -85,10 +86,7 @@ fn tries_per_triangle(polygon: [Ring]) -> Int {
   mesh = mesh_of(polygon)
   var tries = 0
   for [a, b, c] in mesh.triangles {
-    _ = clipper.search(points[a], points[b], points[c], _ => {
-      tries += 1
-      false
-    })
+    tries += tries_for(clipper.obstacles, points[a], points[b], points[c])
   }
 
   tries / mesh.triangles.size
@@ -118,12 +116,7 @@ fn tries_per_corner(ring: Ring) -> Int {
   while clipper.candidates.pop(is_better) is some(candidate) {
     if candidate.version != clipper.versions[candidate.corner] { continue }
     (a, b, c) = clipper.outline.triangle_at(candidate.corner)
-    _ = clipper.search(a, b, c, index => {
-      tries += 1
-      point = clipper.obstacles[index] else return false
-      triangle_holds(a, b, c, point) and not [a, b, c].has(point)
-    })
-
+    tries += tries_for(clipper.obstacles, a, b, c)
     if clipper.is_ear(candidate.corner) { clipper.snip(candidate.corner) }
   }
 
