@@ -12,11 +12,13 @@ import ../tests/helpers/slow_ears { snips_best_ears }
 import ../tests/helpers/slow_geometry { Ring, numbers_of }
 import ../tests/helpers/stages { trace_polygon, trace_shape }
 
-// The outline that clipping starts from, which runs over and back along each bridge.
-fn bridged_outline(take tracing: Tracing) -> Outline {
+// The outline that clipping starts from, which runs over and back along each bridge, and how many
+// bridges it has.
+fn bridged_outline(take tracing: Tracing) -> (Outline, Size) {
   corners = parts.corners_of_each(tracing.outline, tracing.nesting)
-  bridges.build(edit tracing.outline, bridges.choose(tracing.outline, tracing.sight_lines, corners))
-  tracing.outline
+  chosen = bridges.choose(tracing.outline, tracing.sight_lines, corners)
+  bridges.build(edit tracing.outline, chosen)
+  (tracing.outline, chosen.size)
 }
 
 // The loops of the part that has these rings.
@@ -40,7 +42,8 @@ fn loops_of(outline: Outline, part_rings: [Int]) -> List<Ring> {
 
 fn takes_best_ears(polygon: [Ring]) -> Bool {
   mesh = mesh_of(polygon)
-  loops = loops_of(bridged_outline(trace_polygon(polygon)), numbers_of(polygon))
+  (outline, _) = bridged_outline(trace_polygon(polygon))
+  loops = loops_of(outline, numbers_of(polygon))
   snips_best_ears(mesh, polygon.flat_map(ring => ring), loops)
 }
 
@@ -62,7 +65,7 @@ test "the best ear is taken first within each part of a random shape" (seed: u32
   set_time_limit(120s)
   given = grow_shape(seed, grid, 50, _ => {})
   shape = shape_of(given)
-  outline = bridged_outline(trace_shape(given))
+  (outline, _) = bridged_outline(trace_shape(given))
   for part in shape.parts {
     piece = Mesh { triangles: shape.mesh.triangles[part.start..part.end], neighbors: [] }
     loops = loops_of(outline, part.holes + [part.outer_ring])
@@ -78,18 +81,21 @@ test "a batch is used up before the next is begun, even if the next has better e
   expect clipping.mesh.triangles[0].sorted() == [0, 1, 6]
 }
 
-// How many obstacles are looked at to find that a triangle is an ear, on average.
-fn tries_per_triangle(polygon: [Ring]) -> Int {
-  var clipper = Clipper.new(bridged_outline(trace_polygon(polygon)), 0)
+// How many obstacles are looked at for each corner, on average, while a polygon is clipped. This
+// also counts the searches that find a corner not to be an ear.
+fn tries_per_corner(polygon: [Ring]) -> Int {
+  (outline, bridge_count) = bridged_outline(trace_polygon(polygon))
+  var clipper = Clipper.new(outline, bridge_count), tries = 0
   clipper.begin(List.filled_by(clipper.outline.corners.size, corner => corner))
-  points = clipper.outline.points
-  mesh = mesh_of(polygon)
-  var tries = 0
-  for [a, b, c] in mesh.triangles {
-    tries += tries_for(clipper.obstacles, points[a], points[b], points[c])
+  while clipper.candidates.pop(is_better) is some(candidate) {
+    if candidate.version != clipper.versions[candidate.corner] { continue }
+    (a, b, c) = clipper.outline.triangle_at(candidate.corner)
+    tries += tries_for(clipper.obstacles, a, b, c)
+    if clipper.is_ear(candidate.corner) { clipper.snip(candidate.corner) }
   }
 
-  tries / mesh.triangles.size
+  expect clipper.outline.is_used_up()
+  tries / clipper.outline.corners.size
 }
 
 type Exponent = Int where 0 <= it <= 9
@@ -105,49 +111,33 @@ test "an ear is checked against few obstacles, whatever the units of x and y" (
     ring.map(((x, y)) => (x * 10.pow(x_zeros), y * 10.pow(y_zeros)))
   })
 
-  expect tries_per_triangle(polygon) < 40
-}
-
-// How many obstacles are looked at for each corner, on average, while a ring is clipped. This also
-// counts the searches that find a corner not to be an ear.
-fn tries_per_corner(ring: Ring) -> Int {
-  var clipper = Clipper.new(bridged_outline(trace_polygon([ring])), 0), tries = 0
-  clipper.begin(List.filled_by(clipper.outline.corners.size, corner => corner))
-  while clipper.candidates.pop(is_better) is some(candidate) {
-    if candidate.version != clipper.versions[candidate.corner] { continue }
-    (a, b, c) = clipper.outline.triangle_at(candidate.corner)
-    tries += tries_for(clipper.obstacles, a, b, c)
-    if clipper.is_ear(candidate.corner) { clipper.snip(candidate.corner) }
-  }
-
-  expect clipper.outline.is_used_up()
-  tries / ring.size
+  expect tries_per_corner(polygon) < 25
 }
 
 test "steps along a slant keep each search short" (seed: u32) {
   set_time_limit(120s)
   var rng = random.new(seed)
   ring = stepped_slants(edit rng, 4_000)
-  expect tries_per_corner(reoriented(ring, edit rng)) < 40
+  expect tries_per_corner([reoriented(ring, edit rng)]) < 40
 }
 
 test "long walls keep each search short, whatever vertices are near their ends" (seed: u32) {
   set_time_limit(120s)
   var rng = random.new(seed)
   ring = detailed_bars(edit rng, 4_000)
-  expect tries_per_corner(reoriented(ring, edit rng)) < 40
+  expect tries_per_corner([reoriented(ring, edit rng)]) < 40
 }
 
 test "long walls keep each search short, even if they turn and go on another way" (seed: u32) {
   set_time_limit(120s)
   var rng = random.new(seed)
   ring = bent_teeth(edit rng, 4_000)
-  expect tries_per_corner(reoriented(ring, edit rng)) < 40
+  expect tries_per_corner([reoriented(ring, edit rng)]) < 40
 }
 
 test "a large triangle that isn't an ear is soon found out" (seed: u32) {
   set_time_limit(120s)
   var rng = random.new(seed)
   ring = square_spiral(edit rng, 8_000)
-  expect tries_per_corner(reoriented(ring, edit rng)) < 40
+  expect tries_per_corner([reoriented(ring, edit rng)]) < 40
 }
