@@ -56,10 +56,7 @@ pub fn triangulate<Vertex>(
 
   points = read_points(holes, position, boundary.map(vertex => point_at(position(vertex))))
   prove points == numbered
-  ring_list = rings.divide(points, [boundary.size] + holes.map(hole => hole.size)) catch fault {
-    fail fault.in_polygon()
-  }
-
+  ring_list = rings.divide(points, [boundary.size] + holes.map(hole => hole.size))
   prove rings.polygon_in(points, ring_list) == polygon by {
     rings.divides_as_joined(polygon, ring_list)
   }
@@ -119,12 +116,13 @@ pub fn triangulate_shape<Vertex>(
   }
 
   points = read_points(loose_rings, position)
-  ring_list = rings.divide(points, loose_rings.map(ring => ring.size), allow_dots: true)
+  ring_list = rings.divide(points, loose_rings.map(ring => ring.size))
   prove rings.polygon_in(points, ring_list) == given by {
     rings.divides_as_joined(given, ring_list)
   }
 
-  var tracing = sweep.trace(points, ring_list, Nesting.unknown(ring_list.size), skip_straight_runs)
+  kept = rings.without_one_point_rings(points, ring_list)
+  var tracing = sweep.trace(points, kept, Nesting.unknown(kept.size), skip_straight_runs)
   if not audit.has_closed_loops(tracing.outline) { panic("the outline is made of closed loops") }
   corners = parts.corners_of_each(tracing.outline, tracing.nesting)
   chosen = bridges.choose(tracing.outline, tracing.sight_lines, corners)
@@ -133,10 +131,7 @@ pub fn triangulate_shape<Vertex>(
   // Bridges add corners, so the parts' lists are made again.
   batches = parts.corners_of_each(tracing.outline, tracing.nesting)
   clipping = ears.clip(take tracing.outline, chosen.size, batches)
-  shape = Shape {
-    parts: parts.list(ring_list, tracing.nesting, clipping.limits),
-    mesh: clipping.mesh,
-  }
+  shape = Shape { parts: parts.list(kept, tracing.nesting, clipping.limits), mesh: clipping.mesh }
 
   if not audit.parts_pass(shape, points, ring_list) { panic("each part matches its rings") }
   shape

@@ -9,7 +9,7 @@ import ../tests/helpers/random_rings {
   stepped_slants,
 }
 import ../tests/helpers/slow_ears { snips_best_ears }
-import ../tests/helpers/slow_geometry { Ring, numbers_of }
+import ../tests/helpers/slow_geometry { Ring }
 import ../tests/helpers/stages { trace_polygon, trace_shape }
 
 // The outline that clipping starts from, which runs over and back along each bridge, and how many
@@ -21,11 +21,14 @@ fn bridged_outline(take tracing: Tracing) -> (Outline, Size) {
   (tracing.outline, chosen.size)
 }
 
-// The loops of the part that has these rings.
-fn loops_of(outline: Outline, part_rings: [Int]) -> List<Ring> {
+fn corners_of(outline: Outline) -> List<Int> {
+  List.filled_by(outline.corners.size, corner => corner)
+}
+
+// The loops that go through these corners.
+fn loops_of(outline: Outline, corners: [Int]) -> List<Ring> {
   var loops = List<Ring>(), seen = Set<Int>()
-  for first in 0..outline.corners.size {
-    if not part_rings.has(outline.corners[first].ring) { continue }
+  for first in corners {
     var ring = Ring(), corner = first
     while not seen.has(corner) {
       seen.add(corner)
@@ -43,7 +46,7 @@ fn loops_of(outline: Outline, part_rings: [Int]) -> List<Ring> {
 fn takes_best_ears(polygon: [Ring]) -> Bool {
   mesh = mesh_of(polygon)
   (outline, _) = bridged_outline(trace_polygon(polygon))
-  loops = loops_of(outline, numbers_of(polygon))
+  loops = loops_of(outline, corners_of(outline))
   snips_best_ears(mesh, polygon.flat_map(ring => ring), loops)
 }
 
@@ -65,10 +68,13 @@ test "the best ear is taken first within each part of a random shape" (seed: u32
   set_time_limit(120s)
   given = grow_shape(seed, grid, 50, _ => {})
   shape = shape_of(given)
-  (outline, _) = bridged_outline(trace_shape(given))
-  for part in shape.parts {
+  tracing = trace_shape(given)
+  (outline, _) = bridged_outline(tracing)
+  corners_by_part = parts.corners_of_each(outline, tracing.nesting)
+  expect corners_by_part.size == shape.parts.size
+  for number, part in shape.parts {
     piece = Mesh { triangles: shape.mesh.triangles[part.start..part.end], neighbors: [] }
-    loops = loops_of(outline, part.holes + [part.outer_ring])
+    loops = loops_of(outline, corners_by_part[number])
     expect snips_best_ears(piece, given.flat_map(ring => ring), loops)
   }
 }
@@ -86,7 +92,7 @@ test "a batch is used up before the next is begun, even if the next has better e
 fn tries_per_corner(polygon: [Ring]) -> Int {
   (outline, bridge_count) = bridged_outline(trace_polygon(polygon))
   var clipper = Clipper.new(outline, bridge_count), tries = 0
-  clipper.begin(List.filled_by(clipper.outline.corners.size, corner => corner))
+  clipper.begin(corners_of(clipper.outline))
   while clipper.candidates.pop(is_better) is some(candidate) {
     if candidate.version != clipper.versions[candidate.corner] { continue }
     (a, b, c) = clipper.outline.triangle_at(candidate.corner)

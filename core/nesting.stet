@@ -1,11 +1,11 @@
-// Which rings lie inside which.
+// Which rings lie inside which. A ring is named by its index among those that the sweep is given.
 
 const boundary = 0
 
 // `parent` is the ring directly around this one. A hole is inside an odd number of others.
 data Place { parent: Int?, is_hole: Bool }
 
-// A ring's place is none until it's known. The sweep never meets a dot, so that gets no place.
+// A ring's place is none until the sweep meets it, which it does for every ring.
 pub type Nesting { places: List<Place?> }
   // A hole lies directly in an outer ring.
   claim every entry in @places {

@@ -4,12 +4,11 @@ import ../tests/helpers/slow_geometry { Ring, is_dot }
 import ../tests/helpers/slow_shapes { parent_of, rings_around }
 import ../tests/helpers/stages { trace_shape }
 
-// Returns each ring's parent, and whether it's a hole, or none if the rings are refused. A dot
-// has no place, and so no parent.
+// Returns each ring's parent, and whether it's a hole, or none if the rings are refused.
+// One-point rings are left out, and don't count in the numbering.
 fn places_found(shape: [Ring]) -> List<(Int?, Bool)>? {
   tracing = trace_shape(shape) catch _ { return none }
-  List.filled_by(shape.size, ring => {
-    if is_dot(shape[ring]) { return (none, false) }
+  List.filled_by(tracing.nesting.ring_count(), ring => {
     (tracing.nesting.parent(ring), tracing.nesting.is_hole(ring))
   })
 }
@@ -30,8 +29,9 @@ test "rings that share their least point are placed from the lowest edge up" {
 test "random rings are placed or refused as the slow geometry says" (seed: u32, grid: GridSize) {
   set_time_limit(120s)
   _ = grow_shape(seed, grid, 60, shape => {
-    expect places_found(shape) == rings_around(shape).map(around => {
-      List.filled_by(shape.size, ring => (parent_of(ring, around), around[ring].size % 2 == 1))
+    kept = shape.filter(ring => not is_dot(ring))
+    expect places_found(shape) == rings_around(kept).map(around => {
+      List.filled_by(kept.size, ring => (parent_of(ring, around), around[ring].size % 2 == 1))
     })
   })
 }

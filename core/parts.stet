@@ -61,10 +61,11 @@ pub fn all_in_one(outline: Outline) -> List<List<Int>> {
   [List.filled_by(outline.corners.size, corner => corner)]
 }
 
-// Part p gets the triangles from `limits[p]` up to `limits[p + 1]`.
+// `rings` are those that were nested, and the parts name them by the caller's numbers. Part p gets
+// the triangles from `limits[p]` up to `limits[p + 1]`.
 pub fn list(rings: [Ring], nesting: Nesting, limits: [Int]) -> List<Part> {
   proved require rings.size == nesting.ring_count()
-  claim every number, ring in rings { ring.is_dot or have_ring(result, number) }
+  claim every ring in rings { have_ring(result, ring.number) }
   claim result.size == nesting.outer_rings().size
   claim every number, part in result {
     part.start == limits[number] and part.end == limits[number + 1]
@@ -73,13 +74,12 @@ pub fn list(rings: [Ring], nesting: Nesting, limits: [Int]) -> List<Part> {
   var holes = List.filled(nesting.ring_count(), List<Int>())
   for ring in 0..nesting.ring_count() {
     invariant every earlier in 0..ring {
-      rings[earlier].is_dot
-        or nesting.has_outer_ring(earlier)
-        or any outer, inside in holes { nesting.has_outer_ring(outer) and inside.has(earlier) }
+      nesting.has_outer_ring(earlier) or any outer, inside in holes {
+        nesting.has_outer_ring(outer) and inside.has(rings[earlier].number)
+      }
     }
 
-    if rings[ring].is_dot { continue }
-    if nesting.is_hole(ring) { holes[nesting.outer_ring(ring)].push(ring) }
+    if nesting.is_hole(ring) { holes[nesting.outer_ring(ring)].push(rings[ring].number) }
   }
 
   var parts = List<Part>()
@@ -88,9 +88,9 @@ pub fn list(rings: [Ring], nesting: Nesting, limits: [Int]) -> List<Part> {
     invariant parts.size == number
 
     parts.push(Part {
-      outer_ring: ring,
+      outer_ring: rings[ring].number,
       holes: holes[ring],
-      in_hole: nesting.parent(ring),
+      in_hole: nesting.parent(ring).map(hole => rings[hole].number),
       start: limits[number],
       end: limits[number + 1],
     })

@@ -3,8 +3,8 @@
 import ./geometry { Point, turn }
 import ./problem { ShapeProblem }
 
-// A dot has one or more vertices, all at one point. It only takes up its place in the numbering.
-pub data Ring { start: Int, end: Int, is_dot: Bool, is_counterclockwise: Bool }
+// `number` is the ring's index in the caller's list. A flat ring's winding means nothing.
+pub data Ring { number: Int, start: Int, end: Int, is_counterclockwise: Bool }
 
 pub spec fn is_one_point(ring: [Point]) -> Bool {
   not ring.is_empty() and every point in ring { point == ring[0] }
@@ -17,29 +17,47 @@ pub spec fn polygon_in(points: [Point], rings: [Ring]) -> List<List<Point>> {
   })
 }
 
-// Divides points into rings of the given sizes. A dot is refused as flat, unless `allow_dots`.
-pub fn divide(points: [Point], sizes: [Int], allow_dots: Bool = false) -> List<Ring>
-    fails ShapeProblem {
-  claim if succeeds { have_sizes(result, sizes) }
-  claim if succeeds {
-    every ring in result { 0 <= ring.start <= ring.end <= points.size }
-  }
-
-  claim if succeeds {
-    every ring in result { ring.is_dot == is_one_point(points[ring.start..ring.end]) }
+// Divides points into rings of the given sizes.
+pub fn divide(points: [Point], sizes: [Int]) -> List<Ring> {
+  claim have_sizes(result, sizes)
+  claim every number, ring in result {
+    ring.number == number and 0 <= ring.start <= ring.end <= points.size
   }
 
   var rings = List<Ring>(), start = 0
   for number, size in sizes {
     end = start + size
-    ring = points[start..end]
-    is_dot = size > 0 and ring.all(point => point == ring[0])
-    if is_flat(ring) and not (is_dot and allow_dots) { fail :flat_ring(number) }
-    rings.push(Ring { start, end, is_dot, is_counterclockwise: is_counterclockwise(ring) })
+    rings.push(Ring {
+      number,
+      start,
+      end,
+      is_counterclockwise: is_counterclockwise(points[start..end]),
+    })
+
     start = end
   }
 
   rings
+}
+
+// Leaves out each ring that has one or more vertices, all at one point.
+pub fn without_one_point_rings(points: [Point], rings: [Ring]) -> List<Ring> {
+  claim every ring in result { rings.has(ring) }
+  claim every ring in rings {
+    result.has(ring) != is_one_point(points[ring.start..ring.end])
+  }
+
+  rings.filter(ring => {
+    own = points[ring.start..ring.end]
+    own.is_empty() or own.any(point => point != own[0])
+  })
+}
+
+// Fails for the first ring that's empty, or all on one line.
+pub fn refuse_flat(points: [Point], rings: [Ring]) fails ShapeProblem {
+  for ring in rings {
+    if is_flat(points[ring.start..ring.end]) { fail :flat_ring(ring.number) }
+  }
 }
 
 // Whether the rings have these sizes, and each starts where the one before it ends.
@@ -92,7 +110,7 @@ fn is_flat(ring: [Point]) -> Bool {
 // A ring is counterclockwise if the lowest edge at its least point leads away from that point. The
 // turn there wouldn't do, since a ring may visit the point more than once.
 fn is_counterclockwise(ring: [Point]) -> Bool {
-  least = ring.min() else panic("an empty ring is refused")
+  least = ring.min() else return false
   var lowest: Point? = none, leads_away = false
   for index, from in ring {
     to = ring[if index + 1 == ring.size { 0 } else { index + 1 }]

@@ -15,7 +15,7 @@ import ./geometry {
 import ./nesting { Nesting }
 import ./outline { Bridge, Corner, Outline }
 import ./problem { ShapeProblem }
-import ./rings { Ring, polygon_in }
+import ./rings { Ring, polygon_in, refuse_flat }
 
 part proofs/sweep
 
@@ -37,7 +37,7 @@ data ActiveEdge { edge: RingEdge, left_corner: Int, latest_corner: Int }
 
 // The corners are numbered in the order of their points. There's a sight line for each corner that
 // juts out to the left, in that order too. It meets no edge, and no bridge from an earlier corner
-// to one still earlier. Every ring but a dot has its place in `nesting`.
+// to one still earlier. Every ring has its place in `nesting`.
 pub data Tracing { outline: Outline, sight_lines: List<Bridge>, nesting: Nesting }
 
 // `line` has the edges that the line crosses. `ending` and `starting` have those on the left and on
@@ -67,6 +67,7 @@ pub fn trace(
     result.outline.follows(polygon_in(old points, rings), skip_straight_runs)
   }
 
+  refuse_flat(points, rings)
   vertices = in_sweep_order(points, rings)
   var sweep = Sweep {
     polygon: proof_only(polygon_in(points, rings)),
@@ -105,7 +106,6 @@ fn in_sweep_order(points: [Point], rings: [Ring]) -> List<Vertex> {
 
   var vertices = List<Vertex>()
   for number, ring in rings {
-    if ring.is_dot { continue }
     for index in ring.start..ring.end {
       vertices.push(Vertex { point: points[index], index, ring: number })
     }

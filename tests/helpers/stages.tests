@@ -11,7 +11,7 @@ pub fn points_in(given: [Ring]) -> List<Point> {
 }
 
 pub fn divided(given: [Ring]) -> List<rings.Ring> {
-  rings.divide(points_in(given), given.map(ring => ring.size), allow_dots: true)
+  rings.divide(points_in(given), given.map(ring => ring.size))
 }
 
 // The first ring is the boundary, and the others are its holes.
@@ -19,6 +19,9 @@ pub fn trace_polygon(given: [Ring]) -> Tracing {
   sweep.trace(points_in(given), divided(given), Nesting.of_polygon(given.size))
 }
 
+// The tracing's rings are numbered as if no one-point ring had been given.
 pub fn trace_shape(given: [Ring], skip_straight_runs: Bool = false) -> Tracing {
-  sweep.trace(points_in(given), divided(given), Nesting.unknown(given.size), skip_straight_runs)
+  points = points_in(given)
+  kept = rings.without_one_point_rings(points, divided(given))
+  sweep.trace(points, kept, Nesting.unknown(kept.size), skip_straight_runs)
 }
