@@ -1,6 +1,6 @@
 import ../tests/helpers/drawing { square }
 import ../tests/helpers/random_rings { GridSize, grow_shape }
-import ../tests/helpers/slow_geometry { Ring, is_dot }
+import ../tests/helpers/slow_geometry { Ring, is_one_point }
 import ../tests/helpers/slow_shapes { parent_of, rings_around }
 import ../tests/helpers/stages { trace_shape }
 
@@ -29,7 +29,7 @@ test "rings that share their least point are placed from the lowest edge up" {
 test "random rings are placed or refused as the slow geometry says" (seed: u32, grid: GridSize) {
   set_time_limit(120s)
   _ = grow_shape(seed, grid, 60, shape => {
-    kept = shape.filter(ring => not is_dot(ring))
+    kept = shape.filter(ring => not is_one_point(ring))
     expect places_found(shape) == rings_around(kept).map(around => {
       List.filled_by(kept.size, ring => (parent_of(ring, around), around[ring].size % 2 == 1))
     })

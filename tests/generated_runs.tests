@@ -7,14 +7,14 @@ import random
 import ./helpers/calls { mesh_of, shape_of }
 import ./helpers/drawing { stretched }
 import ./helpers/random_rings { GridSize, grow, grow_shape, scribble }
-import ./helpers/slow_geometry { Ring, flaw_in, flaw_in_indexes, spots_of }
+import ./helpers/slow_geometry { Ring, first_vertices, flaw_in, flaw_in_indexes }
 import ./helpers/slow_runs { with_marks, without_marks }
 import ./helpers/slow_shapes { flaw_in_shape }
 
 // The same triangles, by the numbers that their points have in `bare`, or -1 if they have none.
 fn renumbered(mesh: Mesh, rings: [Ring], bare: [Ring]) -> Mesh {
-  (spots, bare_spots) = (spots_of(rings), spots_of(bare))
-  numbers = spots.map(spot => bare_spots.find(spot) else -1)
+  firsts = first_vertices(bare)
+  numbers = rings.flat_map(ring => ring).map(spot => firsts.get(spot) else -1)
   triangles = mesh.triangles.map(([a, b, c]) => [numbers[a], numbers[b], numbers[c]])
   Mesh { triangles, neighbors: mesh.neighbors }
 }
@@ -30,7 +30,7 @@ fn check_polygon(rings: [Ring]) {
   }
 
   mesh = mesh_of(rings, skip_straight_runs: true)
-  expect flaw_in_indexes(mesh, rings.flat_map(ring => ring)) is none
+  expect flaw_in_indexes(mesh, rings) is none
 
   bare = without_marks(rings)
   bare_mesh = renumbered(mesh, rings, bare)
@@ -49,7 +49,7 @@ fn check_shape(rings: [Ring]) {
   }
 
   shape = shape_of(rings, skip_straight_runs: true)
-  expect flaw_in_indexes(shape.mesh, spots_of(rings)) is none
+  expect flaw_in_indexes(shape.mesh, rings) is none
 
   bare = without_marks(rings)
   bare_shape = Shape { mesh: renumbered(shape.mesh, rings, bare), parts: shape.parts }
@@ -91,6 +91,8 @@ test "a run can span the whole range of Int" (seed: u32, grid: GridSize) {
   var rng = random.new(seed)
   rings = with_marks(grow_shape(seed, grid, 30, _ => {}), edit rng)
   shape = shape_of(stretched(rings), skip_straight_runs: true)
+  expect flaw_in_indexes(shape.mesh, rings) is none
+
   bare = without_marks(rings)
   expect flaw_in_shape(Shape { ..shape, mesh: renumbered(shape.mesh, rings, bare) }, bare) is none
 }

@@ -4,7 +4,7 @@ import earclip { Part, Shape, ShapeProblem }
 import random
 import ./helpers/calls { mesh_of, shape_of }
 import ./helpers/drawing { square, stretched }
-import ./helpers/random_rings { GridSize, dot_among, grow, grow_shape, scribble }
+import ./helpers/random_rings { GridSize, grow, grow_shape, one_point_ring_among, scribble }
 import ./helpers/slow_faults { is_true_of_shape }
 import ./helpers/slow_geometry { Ring, Segment, numbers_of }
 import ./helpers/slow_shapes { flaw_in_shape, is_shape }
@@ -102,35 +102,38 @@ fn Answer.renumbered(self, ring: fn(Int) -> Int, vertex: fn(Int) -> Int) -> Answ
   }
 }
 
-// Adds two dots, one after the other, anywhere in the list.
-fn check_with_dots(take rings: List<Ring>, edit rng: random.Rng) {
+// Adds two one-point rings, one after the other, anywhere in the list.
+fn check_with_one_point_rings(take rings: List<Ring>, edit rng: random.Rng) {
   skip_straight_runs = rng.below(2) == 0
   for _ in 0..2 {
-    dot = dot_among(rings, edit rng)
+    added = one_point_ring_among(rings, edit rng)
     number = rng.below(rings.size + 1)
     start = rings[..number].sum(ring => ring.size)
     expected = answer_for(rings, skip_straight_runs).renumbered(
       ring => if ring < number { ring } else { ring + 1 },
-      vertex => if vertex < start { vertex } else { vertex + dot.size },
+      vertex => if vertex < start { vertex } else { vertex + added.size },
     )
 
-    rings.insert(number, dot)
+    rings.insert(number, added)
     expect answer_for(rings, skip_straight_runs) == expected
   }
 
   expect mistake_on(rings) is none
 }
 
-test "adding a dot to a random shape changes only the numbering" (seed: u32, grid: GridSize) {
+test "adding a one-point ring to a random shape changes only the numbering" (
+  seed: u32,
+  grid: GridSize,
+) {
   set_time_limit(120s)
   var rng = random.new(seed)
-  _ = grow_shape(seed, grid, 40, rings => check_with_dots(rings, edit rng))
+  _ = grow_shape(seed, grid, 40, rings => check_with_one_point_rings(rings, edit rng))
 }
 
-test "adding a dot to rings with many faults changes only the numbering" (seed: u32) {
+test "adding a one-point ring to rings with many faults changes only the numbering" (seed: u32) {
   set_time_limit(120s)
   var rng = random.new(seed)
-  for _ in 0..50 { check_with_dots(scribble(edit rng), edit rng) }
+  for _ in 0..50 { check_with_one_point_rings(scribble(edit rng), edit rng) }
 }
 
 test "a boundary and its holes give the very same mesh as one part" (seed: u32, grid: GridSize) {

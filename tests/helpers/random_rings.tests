@@ -55,7 +55,7 @@ fn among_spots_of(rings: [Ring], edit rng: random.Rng) -> Ring {
 }
 
 // A ring of one point, which is at or beside another's vertex, or halfway along one of its edges.
-pub fn dot_among(rings: [Ring], edit rng: random.Rng) -> Ring {
+pub fn one_point_ring_among(rings: [Ring], edit rng: random.Rng) -> Ring {
   ring = rings[rng.below(rings.size)]
   index = rng.below(ring.size)
   (a, b) = (ring[index], ring[(index + rng.below(2)) % ring.size])

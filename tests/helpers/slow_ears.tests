@@ -1,7 +1,7 @@
 // Judges the order of a mesh's triangles, by snipping them off the polygon's outline once more.
 
 import earclip { Mesh }
-import ./slow_geometry { Ring, Spot, cross, dot }
+import ./slow_geometry { Ring, Spot, cross_product, dot_product }
 
 // `index` is the place of the ear's tip in the loop with that `number`.
 data Ear { triangle: [Spot; 3], number: Int, index: Int }
@@ -38,8 +38,11 @@ fn ears_of(loops: [Ring]) -> List<Ear> {
 
 fn is_ear(triangle: [Spot; 3], ring: [Spot]) -> Bool {
   [a, b, c] = triangle
-  cross(a, b, c) > 0 and ring.all(spot => {
-    triangle.has(spot) or cross(a, b, spot) < 0 or cross(b, c, spot) < 0 or cross(c, a, spot) < 0
+  cross_product(a, b, c) > 0 and ring.all(spot => {
+    triangle.has(spot)
+      or cross_product(a, b, spot) < 0
+      or cross_product(b, c, spot) < 0
+      or cross_product(c, a, spot) < 0
   })
 }
 
@@ -49,5 +52,5 @@ fn smallest_angle(triangle: [Spot; 3]) -> F64 {
 }
 
 fn angle(at: Spot, from: Spot, to: Spot) -> F64 {
-  F64(cross(at, from, to)).atan2(F64(dot(at, from, to)))
+  F64(cross_product(at, from, to)).atan2(F64(dot_product(at, from, to)))
 }

@@ -2,7 +2,8 @@
 
 import earclip { Problem, ShapeProblem }
 import ./slow_geometry {
-  Ring, Segment, Spot, cross, crosses, edges_of, is_dot, is_within, numbers_of, spots_of, winding,
+  Ring, Segment, Spot, cross_product, crosses, edges_of, first_vertices, is_one_point, is_within,
+  numbers_of, winding,
 }
 
 pub fn is_true_of(problem: Problem, rings: [Ring]) -> Bool {
@@ -22,16 +23,17 @@ pub fn is_true_of(problem: Problem, rings: [Ring]) -> Bool {
 }
 
 pub fn is_true_of_shape(problem: ShapeProblem, rings: [Ring]) -> Bool {
-  first_flat = rings.find_where(ring => is_flat(ring) and not is_dot(ring))
+  first_flat = rings.find_where(ring => is_flat(ring) and not is_one_point(ring))
   edges = numbered_edges(rings)
   match problem {
     :flat_ring(ring) => first_flat == ring
     :edges_cross(a, b) => first_flat is none and a < b and crosses(edges[a], edges[b])
     :edges_overlap(a, b) => first_flat is none and a < b and overlaps(edges[a], edges[b])
     :misplaced_ring(vertex) => {
-      spots = spots_of(rings)
-      spot = spots[vertex]
-      first_flat is none and spots.find(spot) == vertex and has_misplaced_ring_at(spot, rings)
+      spot = rings.flat_map(ring => ring)[vertex]
+      first_flat is none
+        and first_vertices(rings).get(spot) == vertex
+        and has_misplaced_ring_at(spot, rings)
     }
   }
 }
@@ -41,7 +43,7 @@ fn numbered_edges(rings: [Ring]) -> List<Segment> {
 }
 
 fn is_flat(ring: [Spot]) -> Bool {
-  ring.all(a => ring.all(b => ring.all(c => cross(a, b, c) == 0)))
+  ring.all(a => ring.all(b => ring.all(c => cross_product(a, b, c) == 0)))
 }
 
 // Two segments share more than a point if two different ends are each on both of them.

@@ -7,11 +7,11 @@ pub type Spot = (Int, Int)
 pub type Ring = List<Spot>
 pub type Segment = (Spot, Spot)
 
-pub fn cross(a: Spot, b: Spot, c: Spot) -> Int {
+pub fn cross_product(a: Spot, b: Spot, c: Spot) -> Int {
   (b.0 - a.0) * (c.1 - a.1) - (b.1 - a.1) * (c.0 - a.0)
 }
 
-pub fn dot(a: Spot, b: Spot, c: Spot) -> Int {
+pub fn dot_product(a: Spot, b: Spot, c: Spot) -> Int {
   (b.0 - a.0) * (c.0 - a.0) + (b.1 - a.1) * (c.1 - a.1)
 }
 
@@ -19,18 +19,30 @@ pub fn edges_of(ring: [Spot]) -> List<Segment> {
   List.filled_by(ring.size, i => (ring[i], ring[(i + 1) % ring.size])).filter(((a, b)) => a != b)
 }
 
-pub fn double_area(ring: [Spot]) -> Int { edges_of(ring).sum(((a, b)) => cross((0, 0), a, b)) }
+pub fn double_area(ring: [Spot]) -> Int {
+  edges_of(ring).sum(((a, b)) => cross_product((0, 0), a, b))
+}
 
-pub fn is_dot(ring: [Spot]) -> Bool { Set.of(ring).size == 1 }
+pub fn is_one_point(ring: [Spot]) -> Bool { Set.of(ring).size == 1 }
 
-// Where each vertex is. A dot touches nothing, so its vertices are put far from all the others.
-pub fn spots_of(rings: [Ring]) -> List<Spot> {
-  rings.flat_map(ring => if is_dot(ring) { ring.map(_ => (-9_999, -9_999)) } else { ring })
+// The vertex that stands for each point, which is the first one there. A one-point ring touches
+// nothing, so its vertices only take up numbers.
+pub fn first_vertices(rings: [Ring]) -> Map<Spot, Int> {
+  var firsts = Map<Spot, Int>(), start = 0
+  for ring in rings {
+    if not is_one_point(ring) {
+      for index, spot in ring { _ = firsts.get_or_insert(spot, start + index) }
+    }
+
+    start += ring.size
+  }
+
+  firsts
 }
 
 // Whether a spot is on the segment from a to b, and isn't one of its ends.
 pub fn is_within(a: Spot, b: Spot, spot: Spot) -> Bool {
-  cross(a, b, spot) == 0 and dot(spot, a, b) < 0
+  cross_product(a, b, spot) == 0 and dot_product(spot, a, b) < 0
 }
 
 // The edges of a ring, cut at each of the spots that they pass through.
@@ -38,7 +50,7 @@ pub fn pieces_of(ring: [Spot], spots: [Spot]) -> List<Segment> {
   var pieces = List<Segment>()
   for (a, b) in edges_of(ring) {
     var stops = spots.filter(spot => is_within(a, b, spot)) + [a, b]
-    stops.sort_by(spot => dot(a, b, spot))
+    stops.sort_by(spot => dot_product(a, b, spot))
     stops.dedup()
     for i in 1..stops.size { pieces.push((stops[i - 1], stops[i])) }
   }
@@ -48,21 +60,22 @@ pub fn pieces_of(ring: [Spot], spots: [Spot]) -> List<Segment> {
 
 pub fn crosses(first: Segment, second: Segment) -> Bool {
   ((a, b), (c, d)) = (first, second)
-  cross(a, b, c) * cross(a, b, d) < 0 and cross(c, d, a) * cross(c, d, b) < 0
+  cross_product(a, b, c) * cross_product(a, b, d) < 0
+    and cross_product(c, d, a) * cross_product(c, d, b) < 0
 }
 
 // Whether rings make a polygon, in which a spot in a hole is in the boundary, and in no other hole.
 pub fn is_valid(rings: [Ring]) -> Bool {
-  if rings.any(ring => is_dot(ring)) { return false }
+  if rings.any(ring => is_one_point(ring)) { return false }
   regions = regions_of(rings) else return false
   regions.all(around => around is [] | [0] | [0, _])
 }
 
 // Lists the rings around each region of the plane, in ascending order. Returns none unless edges
 // meet only at points where one of them ends, and each ring goes around any spot once or not at
-// all. A dot is around no region.
+// all. A one-point ring is around no region.
 pub fn regions_of(rings: [Ring]) -> List<List<Int>>? {
-  if rings.any(ring => double_area(ring) == 0 and not is_dot(ring)) { return none }
+  if rings.any(ring => double_area(ring) == 0 and not is_one_point(ring)) { return none }
   edges = rings.flat_map(ring => edges_of(ring))
   if edges.any(first => edges.any(second => crosses(first, second))) { return none }
 
@@ -94,8 +107,8 @@ pub fn winding(ring: [Spot], spot: Spot) -> Int {
   var laps = 0
   for index, a in ring {
     b = ring[(index + 1) % ring.size]
-    if a.1 <= spot.1 < b.1 and cross(a, b, spot) > 0 { laps += 1 }
-    if b.1 <= spot.1 < a.1 and cross(a, b, spot) < 0 { laps -= 1 }
+    if a.1 <= spot.1 < b.1 and cross_product(a, b, spot) > 0 { laps += 1 }
+    if b.1 <= spot.1 < a.1 and cross_product(a, b, spot) < 0 { laps -= 1 }
   }
 
   laps
@@ -103,16 +116,16 @@ pub fn winding(ring: [Spot], spot: Spot) -> Int {
 
 // Returns what's wrong with a mesh, or none if it's a triangulation of the polygon.
 pub fn flaw_in(mesh: Mesh, rings: [Ring]) -> Text? {
-  spots = rings.flat_map(ring => ring)
-  flaw_in_indexes(mesh, spots) else flaw_in_filling(mesh.triangles, rings, spots)
+  flaw_in_indexes(mesh, rings) else flaw_in_filling(mesh.triangles, rings, rings)
 }
 
-pub fn flaw_in_indexes(mesh: Mesh, spots: [Spot]) -> Text? {
+pub fn flaw_in_indexes(mesh: Mesh, rings: [Ring]) -> Text? {
+  (spots, firsts) = (rings.flat_map(ring => ring), first_vertices(rings))
   if mesh.triangles.any(triangle => triangle.any(vertex => not 0 <= vertex < spots.size)) {
     return "a vertex is invented"
   }
 
-  if mesh.triangles.any(triangle => triangle.any(vertex => spots.find(spots[vertex]) != vertex)) {
+  if mesh.triangles.any(triangle => triangle.any(vertex => firsts.get(spots[vertex]) != vertex)) {
     return "a vertex isn't the first at its point"
   }
 
@@ -120,14 +133,17 @@ pub fn flaw_in_indexes(mesh: Mesh, spots: [Spot]) -> Text? {
   none
 }
 
-// `spots` may include those of other polygons, which count as this one's where they touch it.
-pub fn flaw_in_filling(indexes: [[Int; 3]], rings: [Ring], spots: [Spot]) -> Text? {
-  triangles = indexes.map(triangle => triangle.map(vertex => spots[vertex]))
+// The indexes count through `given`, which may have other rings than the polygon's. Their points
+// count as its own where they touch it.
+pub fn flaw_in_filling(indexes: [[Int; 3]], rings: [Ring], given: [Ring]) -> Text? {
+  vertices = given.flat_map(ring => ring)
+  triangles = indexes.map(triangle => triangle.map(vertex => vertices[vertex]))
   if triangles.any(triangle => double_area(triangle) <= 0) { return "a triangle winds wrongly" }
 
   area = double_area(rings[0]).abs() - rings[1..].sum(hole => double_area(hole).abs())
   if triangles.sum(triangle => double_area(triangle)) != area { return "the areas differ" }
 
+  spots = first_vertices(given).keys()
   own_spots = rings.flat_map(ring => pieces_of(ring, spots)).map(((start, _)) => start)
   if Set.of(triangles.flat_map(triangle => triangle)) != Set.of(own_spots) {
     return "a point is left out"

@@ -2,7 +2,7 @@
 // sweep.
 
 import random
-import ./slow_geometry { Ring, Spot, edges_of, is_dot, is_within }
+import ./slow_geometry { Ring, Spot, edges_of, is_one_point, is_within }
 
 // The rings as they'd be if those points had never been given.
 pub fn without_marks(rings: [Ring]) -> List<Ring> {
@@ -10,7 +10,7 @@ pub fn without_marks(rings: [Ring]) -> List<Ring> {
   rings.map(ring => ring.filter(spot => {
     reaching = edges.filter(((a, b)) => a == spot or b == spot or is_within(a, b, spot))
     far_ends = reaching.flat_map(((a, b)) => [a, b]).filter(end => end != spot)
-    is_dot(ring) or not (far_ends is [before, after] and is_within(before, after, spot))
+    is_one_point(ring) or not (far_ends is [before, after] and is_within(before, after, spot))
   }))
 }
 

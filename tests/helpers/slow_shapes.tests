@@ -2,19 +2,18 @@
 
 import earclip { Mesh, Shape }
 import ./slow_geometry {
-  Ring, edges_of, flaw_in_filling, flaw_in_indexes, is_dot, numbers_of, regions_of, spots_of,
-  winding,
+  Ring, edges_of, flaw_in_filling, flaw_in_indexes, is_one_point, numbers_of, regions_of, winding,
 }
 
 pub fn is_shape(rings: [Ring]) -> Bool { rings_around(rings) is not none }
 
 // Lists, for each ring, all the others that it lies inside. Returns none if there's no such shape.
-// A dot is inside none.
+// A one-point ring is inside none.
 pub fn rings_around(rings: [Ring]) -> List<List<Int>>? {
   regions = try regions_of(rings)
   numbers = numbers_of(rings)
   around = numbers.map(ring => {
-    if is_dot(rings[ring]) { return List<Int>() }
+    if is_one_point(rings[ring]) { return List<Int>() }
     inside = regions.filter(region => region.has(ring))
     numbers.filter(other => other != ring and inside.all(region => region.has(other)))
   })
@@ -35,11 +34,10 @@ pub fn parent_of(ring: Int, around: [List<Int>]) -> Int? {
 // Returns what's wrong with the answer for a valid shape, if anything.
 pub fn flaw_in_shape(shape: Shape, rings: [Ring]) -> Text? {
   around = rings_around(rings) else return "the rings make no shape"
-  spots = spots_of(rings)
-  if flaw_in_indexes(shape.mesh, spots) is some(flaw) { return flaw }
+  if flaw_in_indexes(shape.mesh, rings) is some(flaw) { return flaw }
 
   outer_rings =
-    numbers_of(rings).filter(ring => not is_dot(rings[ring]) and around[ring].size % 2 == 0)
+    numbers_of(rings).filter(ring => not is_one_point(rings[ring]) and around[ring].size % 2 == 0)
   if shape.parts.map(part => part.outer_ring) != outer_rings { return "the outer rings are wrong" }
 
   var start = 0
@@ -51,7 +49,7 @@ pub fn flaw_in_shape(shape: Shape, rings: [Ring]) -> Text? {
 
     polygon = [rings[part.outer_ring]] + holes.map(hole => rings[hole])
     triangles = shape.mesh.triangles[start..part.end]
-    if flaw_in_filling(triangles, polygon, spots) is some(flaw) { return flaw }
+    if flaw_in_filling(triangles, polygon, rings) is some(flaw) { return flaw }
 
     neighbors = shape.mesh.neighbors[start..part.end].flat_map(sides => sides)
     if neighbors.any(side => side is some(other) and not start <= other < part.end) {

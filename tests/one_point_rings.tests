@@ -1,11 +1,11 @@
-// A dot is a ring that has one or more vertices, all at one point.
+// A one-point ring has one or more vertices, all at one point.
 
 import earclip { Part }
 import ./helpers/calls { double_area_of, double_areas_of, mesh_of, shape_of, vertices_in }
 import ./helpers/drawing { square }
 import ./helpers/slow_geometry { Ring }
 
-test "a dot is passed over, but still counts among the rings and vertices" {
+test "a one-point ring is passed over, but still counts among the rings and vertices" {
   rings: List<Ring> = [square(0, 10), [(20, 20)], square(2, 8)]
   shape = shape_of(rings)
   expect shape.parts == [Part { outer_ring: 0, holes: [2], in_hole: none, start: 0, end: 8 }]
@@ -13,7 +13,7 @@ test "a dot is passed over, but still counts among the rings and vertices" {
   expect vertices_in(shape.mesh.triangles) == [0, 1, 2, 3, 5, 6, 7, 8]
 }
 
-test "parts, holes and islands are named by their own numbers, on either side of a dot" {
+test "parts, holes and islands keep their own numbers, before and after a one-point ring" {
   rings: List<Ring> = [
     square(14, 16),
     square(0, 20),
@@ -33,19 +33,19 @@ test "parts, holes and islands are named by their own numbers, on either side of
   expect vertices_in(shape.mesh.triangles) == List.filled_by(21, i => i).filter(i => i != 12)
 }
 
-test "a dot by itself gives no triangles and no parts" {
+test "a one-point ring by itself gives no triangles and no parts" {
   shape = shape_of([[(20, 20)]])
   expect shape.mesh.triangles.is_empty() and shape.parts.is_empty()
 }
 
-test "a dot is no corner, even if it's on an edge or comes first at a vertex" {
+test "a one-point ring is no corner, even if it's on an edge or comes first at a vertex" {
   rings: List<Ring> = [[(0, 0), (0, 0)], [(2, 0)], [(1, 1)], square(0, 4)]
   shape = shape_of(rings, skip_straight_runs: each(false, true))
   expect shape.parts == [Part { outer_ring: 3, holes: [], in_hole: none, start: 0, end: 2 }]
   expect vertices_in(shape.mesh.triangles) == [4, 5, 6, 7]
 }
 
-test "a dot doesn't keep a point on a straight run from being skipped" {
+test "a one-point ring doesn't keep a point on a straight run from being skipped" {
   rings: List<Ring> = [[(0, 0), (2, 0), (4, 0), (4, 4), (0, 4)], [(2, 0)]]
   kept = shape_of(rings).mesh.triangles
   expect kept.size == 3 and vertices_in(kept) == [0, 1, 2, 3, 4]
@@ -58,18 +58,18 @@ test "a ring of two points is refused, even if it ends where it began" {
   expect shape_of([square(0, 4), [(1, 1), (2, 1), (1, 1)]]) fails :flat_ring(1)
 }
 
-test "a fault after a dot is refused by its own numbers" {
-  dot: Ring = [(3, 3)]
-  expect shape_of([dot, [(0, 0), (1, 1), (2, 2)]]) fails :flat_ring(1)
-  expect shape_of([dot, []]) fails :flat_ring(1)
-  expect shape_of([dot, [(0, 0), (4, 4), (4, 0), (0, 4)]]) fails :edges_cross(1, 3)
+test "a fault after a one-point ring is refused by its own numbers" {
+  stray: Ring = [(3, 3)]
+  expect shape_of([stray, [(0, 0), (1, 1), (2, 2)]]) fails :flat_ring(1)
+  expect shape_of([stray, []]) fails :flat_ring(1)
+  expect shape_of([stray, [(0, 0), (4, 4), (4, 0), (0, 4)]]) fails :edges_cross(1, 3)
 
   straddling: Ring = [(2, 2), (4, 0), (6, 2), (4, 4)]
   expect shape_of([[(9, 9), (9, 9)], square(0, 4), straddling]) fails :misplaced_ring(3)
 }
 
-test "a dot is refused as a boundary or a hole" {
-  dot: Ring = [(2, 2)]
-  expect mesh_of([square(0, 4), dot]) fails :flat_hole(0)
-  expect mesh_of([dot, square(0, 4)]) fails :flat_boundary
+test "a one-point ring is refused as a boundary or a hole" {
+  stray: Ring = [(2, 2)]
+  expect mesh_of([square(0, 4), stray]) fails :flat_hole(0)
+  expect mesh_of([stray, square(0, 4)]) fails :flat_boundary
 }
