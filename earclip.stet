@@ -66,11 +66,14 @@ pub fn triangulate<Vertex>(
     fail fault.in_polygon()
   }
 
-  if not audit.passes(tracing.outline, ring_list) { panic("the outline matches the polygon") }
+  if not audit.outline_matches_polygon(tracing.outline, ring_list) {
+    panic("the outline matches the polygon")
+  }
+
   chosen = bridges.choose(tracing.outline, tracing.sight_lines, parts.all_in_one(tracing.outline))
   bridges.build(edit tracing.outline, chosen)
-  batches = parts.all_in_one(tracing.outline)
-  ears.clip(take tracing.outline, chosen.size, batches).mesh
+  corners_by_part = parts.all_in_one(tracing.outline)
+  ears.clip(take tracing.outline, chosen.size, corners_by_part).mesh
 }
 
 // Triangulates what lies inside an odd number of rings, and says which triangles fill each part.
@@ -124,16 +127,16 @@ pub fn triangulate_shape<Vertex>(
   kept = rings.without_one_point_rings(points, ring_list)
   var tracing = sweep.trace(points, kept, Nesting.unknown(kept.size), skip_straight_runs)
   if not audit.has_closed_loops(tracing.outline) { panic("the outline is made of closed loops") }
-  corners = parts.corners_of_each(tracing.outline, tracing.nesting)
-  chosen = bridges.choose(tracing.outline, tracing.sight_lines, corners)
+  var corners_by_part = parts.corners_by_part(tracing.outline, tracing.nesting)
+  chosen = bridges.choose(tracing.outline, tracing.sight_lines, corners_by_part)
   bridges.build(edit tracing.outline, chosen)
 
   // Bridges add corners, so the parts' lists are made again.
-  batches = parts.corners_of_each(tracing.outline, tracing.nesting)
-  clipping = ears.clip(take tracing.outline, chosen.size, batches)
+  corners_by_part = parts.corners_by_part(tracing.outline, tracing.nesting)
+  clipping = ears.clip(take tracing.outline, chosen.size, corners_by_part)
   shape = Shape { parts: parts.list(kept, tracing.nesting, clipping.limits), mesh: clipping.mesh }
 
-  if not audit.parts_pass(shape, points, ring_list) { panic("each part matches its rings") }
+  if not audit.parts_match_rings(shape, points, ring_list) { panic("each part matches its rings") }
   shape
 }
 

@@ -1,5 +1,7 @@
-// Checks the sweep's work, which rests on more geometry than is proved. The proofs about bridges
-// and ears start from what's checked here.
+// Checks, on every call, the work that rests on more geometry than is proved.
+//
+// The sweep's outline is checked before any cutting, and the proofs about bridges and ears start
+// from there. A shape's finished mesh is checked too, since no proof follows the area of each part.
 
 import big
 import ./area { Tally }
@@ -9,8 +11,9 @@ import ./outline { Outline }
 import ./parts { Part, Shape, has_exact_area }
 import ./rings { Ring, polygon_in }
 
-// Whether an outline is made of closed loops that enclose just as much as the rings do.
-pub fn passes(outline: Outline, rings: [Ring]) -> Bool {
+// Whether an outline is made of closed loops that enclose just as much as a boundary does, less
+// its holes.
+pub fn outline_matches_polygon(outline: Outline, rings: [Ring]) -> Bool {
   spec polygon = polygon_in(outline.points, rings)
   claim result == (outline.is_linked() and outline.area() == area.of_polygon(polygon))
 
@@ -60,7 +63,7 @@ fn polygon_area(points: [Point], rings: [Ring]) -> big.Integer {
 }
 
 // Whether each part's triangles have just as much area as its rings enclose.
-pub fn parts_pass(shape: Shape, points: [Point], rings: [Ring]) -> Bool {
+pub fn parts_match_rings(shape: Shape, points: [Point], rings: [Ring]) -> Bool {
   spec polygon = polygon_in(points, rings)
   claim result == every part in shape.parts { has_exact_area(part, shape.mesh, points, polygon) }
 

@@ -9,26 +9,26 @@ fn frame() -> (Outline, List<Ring>) {
   (trace_polygon(polygon).outline, divided(polygon))
 }
 
-test "the sweep's outline passes" {
+test "the sweep's outline matches its polygon" {
   (outline, ring_list) = frame()
-  expect passes(outline, ring_list)
+  expect outline_matches_polygon(outline, ring_list)
 }
 
-test "an outline with a broken link doesn't pass" {
+test "an outline with a broken link doesn't match" {
   (traced, ring_list) = frame()
   var outline = copy traced
   outline.corners[0].previous = each(-1, 0, 7)
-  expect not passes(outline, ring_list)
+  expect not outline_matches_polygon(outline, ring_list)
 }
 
-test "an outline whose hole winds the wrong way doesn't pass" {
+test "an outline whose hole winds the wrong way doesn't match" {
   (traced, ring_list) = frame()
   var outline = copy traced
   for corner in 2..5 { outline.link(traced.corners[corner].next, corner) }
-  expect has_closed_loops(outline) and not passes(outline, ring_list)
+  expect has_closed_loops(outline) and not outline_matches_polygon(outline, ring_list)
 }
 
-test "parts don't pass if one has another's triangle, or has lost its hole" {
+test "parts don't match their rings if one has another's triangle, or has lost its hole" {
   given: List<List<(Int, Int)>> = [
     [(0, 0), (9, 0), (0, 9)],
     [(1, 1), (5, 1), (1, 5)],
@@ -36,14 +36,14 @@ test "parts don't pass if one has another's triangle, or has lost its hole" {
   ]
   (points, ring_list) = (points_in(given), divided(given))
   shape = shape_of(given)
-  expect parts_pass(shape, points, ring_list)
+  expect parts_match_rings(shape, points, ring_list)
 
   var shifted = copy shape
   shifted.parts[0].end -= 1
   shifted.parts[1].start -= 1
-  expect not parts_pass(shifted, points, ring_list)
+  expect not parts_match_rings(shifted, points, ring_list)
 
   var solid = copy shape
   solid.parts[0].holes.clear()
-  expect not parts_pass(solid, points, ring_list)
+  expect not parts_match_rings(solid, points, ring_list)
 }

@@ -14,12 +14,16 @@ import ./survey { Survey }
 const spare_effort = 1_000
 
 // Returns a bridge for each loop that's a hole, which is so if a sight line leaves its first
-// corner. `parts` has the corners of each part, in ascending order.
-pub fn choose(outline: Outline, sight_lines: [Bridge], parts: [List<Int>]) -> List<Bridge> {
+// corner. Each part's corners have to be in ascending order.
+pub fn choose(
+  outline: Outline,
+  sight_lines: [Bridge],
+  corners_by_part: [List<Int>],
+) -> List<Bridge> {
   is_first = first_corners(outline)
   needed = sight_lines.filter(bridge => is_first[bridge.from])
   if needed.is_empty() { return needed }
-  parts.flat_map(corners => {
+  corners_by_part.flat_map(corners => {
     bridges =
       corners.filter_map(corner => if is_first[corner] { leaving(corner, needed) } else { none })
     if bridges.is_empty() { return bridges }

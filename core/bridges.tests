@@ -12,14 +12,14 @@ fn chosen_for(tracing: Tracing) -> List<Bridge> {
   choose(
     tracing.outline,
     tracing.sight_lines,
-    parts.corners_of_each(tracing.outline, tracing.nesting),
+    parts.corners_by_part(tracing.outline, tracing.nesting),
   )
 }
 
 // The bridges that are found with only so much effort for each.
 fn shortened(tracing: Tracing, effort: Int) -> List<Bridge> {
   is_first = first_corners(tracing.outline)
-  parts.corners_of_each(tracing.outline, tracing.nesting).flat_map(corners => {
+  parts.corners_by_part(tracing.outline, tracing.nesting).flat_map(corners => {
     needed =
       tracing.sight_lines.filter(bridge => is_first[bridge.from] and corners.has(bridge.from))
     shorten(tracing.outline, corners, needed, effort)
@@ -72,7 +72,7 @@ test "sight lines and short bridges can be mixed, when effort runs out" (
 
     var outline = copy tracing.outline
     build(edit outline, bridges)
-    mesh = ears.clip(outline, bridges.size, parts.corners_of_each(outline, tracing.nesting)).mesh
+    mesh = ears.clip(outline, bridges.size, parts.corners_by_part(outline, tracing.nesting)).mesh
     expect flaw_in(mesh, polygon) is none
   }
 }

@@ -38,27 +38,27 @@ spec fn Clipper.edges(self) -> List<Edge> { @builder.sides + @outline.edges() }
 // What's been filled, and what's still to be.
 spec fn Clipper.area(self) -> Int { total_area(@builder.mesh, @outline.points) + @outline.area() }
 
-// The triangles of batch b are those from `limits[b]` up to `limits[b + 1]`.
+// The triangles of part p are those from `limits[p]` up to `limits[p + 1]`.
 pub data Clipping { mesh: Mesh, limits: List<Int> }
 
-// Uses up one batch of corners after another. Each batch has all the corners of some loops.
-pub fn clip(take outline: Outline, bridge_count: Size, batches: [List<Int>]) -> Clipping {
+// Uses up one part after another. Each part has all the corners of some loops.
+pub fn clip(take outline: Outline, bridge_count: Size, corners_by_part: [List<Int>]) -> Clipping {
   proved require outline.is_linked() and are_paired(outline.edges(), bridge_count)
   spec whole = old outline
   claim winds_counterclockwise(result.mesh, whole.points)
   claim total_area(result.mesh, whole.points) == whole.area()
   claim neighbors_share_sides(result.mesh)
   claim is_open_only_at(result.mesh, whole.edges())
-  claim result.limits.size == batches.size + 1 and result.limits[0] == 0
-  claim result.limits[batches.size] == result.mesh.triangles.size
+  claim result.limits.size == corners_by_part.size + 1 and result.limits[0] == 0
+  claim result.limits[corners_by_part.size] == result.mesh.triangles.size
 
   var clipper = Clipper.new(outline, bridge_count), limits: List<Int> = [0]
-  for number, batch in batches {
+  for number, corners in corners_by_part {
     invariant limits[number] == clipper.builder.mesh.triangles.size
     invariant clipper.is_consistent() and clipper.outline.points == whole.points
     invariant clipper.area() == whole.area()
 
-    clipper.begin(batch)
+    clipper.begin_part(corners)
     while clipper.candidates.pop(is_better) is some(candidate) {
       invariant clipper.is_consistent() and clipper.outline.points == whole.points
       invariant clipper.area() == whole.area()
@@ -98,10 +98,10 @@ fn Clipper.new(take outline: Outline, bridge_count: Size) -> Clipper {
   }
 }
 
-// A loop's ears can only be spoiled by its own corners, so other batches are no obstacle.
-fn Clipper.begin(edit self, batch: [Int]) {
-  @obstacles.gather(@outline, batch)
-  for corner in batch { @queue(corner) }
+// A loop's ears can only be spoiled by its own corners, so other parts are no obstacle.
+fn Clipper.begin_part(edit self, corners: [Int]) {
+  @obstacles.gather(@outline, corners)
+  for corner in corners { @queue(corner) }
 }
 
 fn Clipper.queue(edit self, corner: Int) {

@@ -15,8 +15,8 @@ import ../tests/helpers/stages { trace_polygon, trace_shape }
 // The outline that clipping starts from, which runs over and back along each bridge, and how many
 // bridges it has.
 fn bridged_outline(take tracing: Tracing) -> (Outline, Size) {
-  corners = parts.corners_of_each(tracing.outline, tracing.nesting)
-  chosen = bridges.choose(tracing.outline, tracing.sight_lines, corners)
+  corners_by_part = parts.corners_by_part(tracing.outline, tracing.nesting)
+  chosen = bridges.choose(tracing.outline, tracing.sight_lines, corners_by_part)
   bridges.build(edit tracing.outline, chosen)
   (tracing.outline, chosen.size)
 }
@@ -70,7 +70,7 @@ test "the best ear is taken first within each part of a random shape" (seed: u32
   shape = shape_of(given)
   tracing = trace_shape(given)
   (outline, _) = bridged_outline(tracing)
-  corners_by_part = parts.corners_of_each(outline, tracing.nesting)
+  corners_by_part = parts.corners_by_part(outline, tracing.nesting)
   expect corners_by_part.size == shape.parts.size
   for number, part in shape.parts {
     piece = Mesh { triangles: shape.mesh.triangles[part.start..part.end], neighbors: [] }
@@ -79,7 +79,7 @@ test "the best ear is taken first within each part of a random shape" (seed: u32
   }
 }
 
-test "a batch is used up before the next is begun, even if the next has better ears" {
+test "a part is used up before the next is begun, even if the next has better ears" {
   // Corners are in the order of their points, and where the lobes meet the square's comes first.
   lobes: Ring = [(0, 0), (90, 0), (99, 0), (99, 9), (90, 9), (90, 0), (0, 1)]
   clipping = clip(trace_polygon([lobes]).outline, 0, [[0, 1, 3], [2, 4, 5, 6]])
@@ -92,7 +92,7 @@ test "a batch is used up before the next is begun, even if the next has better e
 fn tries_per_corner(polygon: [Ring]) -> Int {
   (outline, bridge_count) = bridged_outline(trace_polygon(polygon))
   var clipper = Clipper.new(outline, bridge_count), tries = 0
-  clipper.begin(corners_of(clipper.outline))
+  clipper.begin_part(corners_of(clipper.outline))
   while clipper.candidates.pop(is_better) is some(candidate) {
     if candidate.version != clipper.versions[candidate.corner] { continue }
     (a, b, c) = clipper.outline.triangle_at(candidate.corner)

@@ -47,13 +47,13 @@ pub spec fn have_ring(parts: [Part], ring: Int) -> Bool {
 }
 
 // Lists the corners of each part, in ascending order.
-pub fn corners_of_each(outline: Outline, nesting: Nesting) -> List<List<Int>> {
+pub fn corners_by_part(outline: Outline, nesting: Nesting) -> List<List<Int>> {
   claim result.size == nesting.outer_rings().size
 
-  var corners = List.filled(nesting.ring_count(), List<Int>())
-  for index, corner in outline.corners { corners[nesting.outer_ring(corner.ring)].push(index) }
+  var by_ring = List.filled(nesting.ring_count(), List<Int>())
+  for index, corner in outline.corners { by_ring[nesting.outer_ring(corner.ring)].push(index) }
 
-  nesting.outer_rings().map(ring => replace(edit corners[ring], []))
+  nesting.outer_rings().map(ring => replace(edit by_ring[ring], []))
 }
 
 // The same for a polygon, which is known to be one part.
