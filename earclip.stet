@@ -1,15 +1,21 @@
 // Cuts a polygon with holes, or a shape of loose rings, into triangles that index the caller's own
 // vertices.
+//
+// Both calls read the points, trace the rings into an outline, audit it, and fill it. They differ
+// in what they know. A polygon says which rings are holes, so the sweep only has to confirm that,
+// and the area is known from the start. Loose rings are nested by the sweep, so their parts can
+// only be listed and audited afterward.
 
 pub module
 
 import ./core/area
 import ./core/audit
 import ./core/bridges
-import ./core/ears
+import ./core/ears { Clipping }
 import ./core/geometry { Point }
 import ./core/mesh
 import ./core/nesting { Nesting }
+import ./core/outline { Bridge, Outline }
 import ./core/parts
 import ./core/problem
 import ./core/rings
@@ -54,15 +60,18 @@ pub fn triangulate<Vertex>(
     mesh.is_open_only_along(result, numbered, polygon, skip_straight_runs)
   }
 
-  points = read_points(holes, position, boundary.map(vertex => point_at(position(vertex))))
+  // The boundary is read by itself. To put it in one list with the holes would take a copy of each
+  // vertex, which not every type allows.
+  var points = boundary.map(vertex => point_at(position(vertex)))
+  add_points(edit points, holes, position)
   prove points == numbered
   ring_list = rings.divide(points, [boundary.size] + holes.map(hole => hole.size))
   prove rings.polygon_in(points, ring_list) == polygon by {
     rings.divides_as_joined(polygon, ring_list)
   }
 
-  places = Nesting.of_polygon(ring_list.size)
-  var tracing = sweep.trace(points, ring_list, places, skip_straight_runs) catch fault {
+  nesting = Nesting.of_polygon(ring_list.size)
+  tracing = sweep.trace(points, ring_list, nesting, skip_straight_runs) catch fault {
     fail fault.in_polygon()
   }
 
@@ -70,10 +79,7 @@ pub fn triangulate<Vertex>(
     panic("the outline matches the polygon")
   }
 
-  chosen = bridges.choose(tracing.outline, tracing.sight_lines, parts.all_in_one(tracing.outline))
-  bridges.build(edit tracing.outline, chosen)
-  corners_by_part = parts.all_in_one(tracing.outline)
-  ears.clip(take tracing.outline, chosen.size, corners_by_part).mesh
+  fill(take tracing.outline, tracing.sight_lines, tracing.nesting).mesh
 }
 
 // Triangulates what lies inside an odd number of rings, and says which triangles fill each part.
@@ -118,26 +124,41 @@ pub fn triangulate_shape<Vertex>(
     mesh.is_open_only_along(result.mesh, numbered, given, skip_straight_runs)
   }
 
-  points = read_points(loose_rings, position)
+  var points = List<Point>()
+  add_points(edit points, loose_rings, position)
   ring_list = rings.divide(points, loose_rings.map(ring => ring.size))
   prove rings.polygon_in(points, ring_list) == given by {
     rings.divides_as_joined(given, ring_list)
   }
 
   kept = rings.without_one_point_rings(points, ring_list)
-  var tracing = sweep.trace(points, kept, Nesting.unknown(kept.size), skip_straight_runs)
+  tracing = sweep.trace(points, kept, Nesting.unknown(kept.size), skip_straight_runs)
   if not audit.has_closed_loops(tracing.outline) { panic("the outline is made of closed loops") }
-  var corners_by_part = parts.corners_by_part(tracing.outline, tracing.nesting)
-  chosen = bridges.choose(tracing.outline, tracing.sight_lines, corners_by_part)
-  bridges.build(edit tracing.outline, chosen)
 
-  // Bridges add corners, so the parts' lists are made again.
-  corners_by_part = parts.corners_by_part(tracing.outline, tracing.nesting)
-  clipping = ears.clip(take tracing.outline, chosen.size, corners_by_part)
+  clipping = fill(take tracing.outline, tracing.sight_lines, tracing.nesting)
   shape = Shape { parts: parts.list(kept, tracing.nesting, clipping.limits), mesh: clipping.mesh }
 
   if not audit.parts_match_rings(shape, points, ring_list) { panic("each part matches its rings") }
   shape
+}
+
+// Bridges an outline's holes, and then clips its ears.
+fn fill(take outline: Outline, sight_lines: [Bridge], nesting: Nesting) -> Clipping {
+  proved require outline.is_linked() and outline.has_no_cuts()
+  spec whole = old outline
+  claim mesh.winds_counterclockwise(result.mesh, whole.points)
+  claim mesh.total_area(result.mesh, whole.points) == whole.area()
+  claim mesh.neighbors_share_sides(result.mesh)
+  claim mesh.is_open_only_at(result.mesh, whole.edges())
+  claim result.limits.size == nesting.outer_rings().size + 1 and result.limits[0] == 0
+  claim result.limits.last() == result.mesh.triangles.size
+
+  chosen = bridges.choose(outline, sight_lines, parts.corners_by_part(outline, nesting))
+  bridges.build(edit outline, chosen)
+
+  // Bridges add corners, so the parts' lists are made again.
+  corners_by_part = parts.corners_by_part(outline, nesting)
+  ears.clip(outline, chosen.size, corners_by_part)
 }
 
 // The points of each ring.
@@ -149,13 +170,13 @@ spec fn points_of<Vertex: Exact>(
 }
 
 // Adds the points of some rings to those that have been read.
-fn read_points<Vertex>(
+fn add_points<Vertex>(
+  edit points: List<Point>,
   given: [List<Vertex>],
   position: fn(Vertex) -> (Int, Int),
-  take points: List<Point> = [],
-) -> List<Point> {
+) {
   spec polygon = points_of(given, position)
-  claim result == old points + polygon.flat_map(ring => ring)
+  claim points == old points + polygon.flat_map(ring => ring)
 
   for number, ring in given {
     spec earlier = points
@@ -165,8 +186,6 @@ fn read_points<Vertex>(
       points.push(point_at(position(vertex)))
     }
   }
-
-  points
 }
 
 fn point_at(position: (Int, Int)) -> Point { Point { x: position.0, y: position.1 } }

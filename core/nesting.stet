@@ -55,7 +55,12 @@ pub spec fn Nesting.has_outer_ring(self, ring: Int) -> Bool {
   0 <= ring < @places.size and @places[ring] is some(place) and not place.is_hole
 }
 
+pub fn Nesting.outer_ring_count(self) -> Size {
+  @places.count(entry => entry is some(place) and not place.is_hole)
+}
+
 pub fn Nesting.outer_rings(self) -> List<Int> {
+  claim result.size == @outer_ring_count()
   claim every ring in 0..@ring_count() {
     if @has_outer_ring(ring) { result.has(ring) }
   }

@@ -50,15 +50,15 @@ pub spec fn have_ring(parts: [Part], ring: Int) -> Bool {
 pub fn corners_by_part(outline: Outline, nesting: Nesting) -> List<List<Int>> {
   claim result.size == nesting.outer_rings().size
 
+  // Sorting would make the smallest polygons about a fifth slower.
+  if nesting.outer_ring_count() == 1 {
+    return [List.filled_by(outline.corners.size, corner => corner)]
+  }
+
   var by_ring = List.filled(nesting.ring_count(), List<Int>())
   for index, corner in outline.corners { by_ring[nesting.outer_ring(corner.ring)].push(index) }
 
   nesting.outer_rings().map(ring => replace(edit by_ring[ring], []))
-}
-
-// The same for a polygon, which is known to be one part.
-pub fn all_in_one(outline: Outline) -> List<List<Int>> {
-  [List.filled_by(outline.corners.size, corner => corner)]
 }
 
 // `rings` are those that were nested, and the parts name them by the caller's numbers. Part p gets
