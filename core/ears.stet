@@ -119,7 +119,8 @@ fn Clipper.is_ear(self, corner: Int) -> Bool {
   if not @outline.is_convex(corner) { return false }
 
   // A straight run along the cut has no reflex corner, so it isn't among the obstacles.
-  (_, _, beyond) = @outline.triangle_at(@outline.corners[corner].next)
+  next = @outline.corners[corner].next
+  beyond = @outline.point(@outline.corners[next].next)
   not is_between(c, a, beyond) and not @obstacles.any_in(a, b, c)
 }
 

@@ -75,5 +75,5 @@ fn Obstacles.search(self, a: Point, tip: Point, c: Point, matches: fn(Int) -> Bo
 
 fn Obstacles.is_in(self, index: Int, a: Point, b: Point, c: Point) -> Bool {
   point = @items[index]?.point else return false
-  triangle_holds(a, b, c, point) and point != a and point != b and point != c
+  point != a and point != b and point != c and triangle_holds(a, b, c, point)
 }
