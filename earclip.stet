@@ -132,6 +132,7 @@ pub fn triangulate_shape<Vertex>(
   }
 
   kept = rings.without_one_point_rings(points, ring_list)
+  proof geometry.more_rings_keep_runs(rings.polygon_in(points, kept), given, skip_straight_runs)
   tracing = sweep.trace(points, kept, Nesting.unknown(kept.size), skip_straight_runs)
   if not audit.has_closed_loops(tracing.outline) { panic("the outline is made of closed loops") }
 

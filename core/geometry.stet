@@ -3,6 +3,8 @@
 
 import big
 
+part proofs/geometry
+
 // Points are ordered by x, and then by y.
 pub data Point { x: Int, y: Int }
 
