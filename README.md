@@ -128,19 +128,19 @@ that touches there.** It's the first of your vertices at that point. The boundar
 drop a ring just because it has that vertex, and look at each ring that goes through the point.
 
 ## Speed
-A million vertices take up to about 10 seconds and up to 400 MB on most of the shapes in bench/main.stet, and
+A million vertices take up to about 10 seconds and up to 400 MB on most of the shapes in bench/polygons.stet, and
 about 20 seconds on a star of thin, random spikes. To time it, run
-`stet build bench/main.stet -o tmp/bench && tmp/bench 100000`.
+`stet build bench/polygons.stet -o tmp/polygons && tmp/polygons 100000`.
 
 As loose rings, 100,000 squares in a grid, or 50,000 one inside the next, take well under a second. To
-time them, run `stet build bench/loose.stet -o tmp/loose && tmp/loose nested 50000`.
+time them, run `stet build bench/loose_rings.stet -o tmp/loose_rings && tmp/loose_rings nested 50000`.
 
 With `skip_straight_runs`, a traced square of a million vertices takes about a quarter of a second. To
-time it, run `stet build bench/traced.stet -o tmp/traced && tmp/traced 250000`.
+time it, run `stet build bench/straight_runs.stet -o tmp/straight_runs && tmp/straight_runs 250000`.
 
 Steps along a slant, upright bar charts and square spirals take time about in proportion to their size,
 which is 1 to 3 seconds for a million vertices. To time one by both calls, run
-`stet build bench/plain.stet -o tmp/plain && tmp/plain square_spiral`.
+`stet build bench/right_angles.stet -o tmp/right_angles && tmp/right_angles square_spiral`.
 
 **The worst case is quadratic.** It comes when many long, thin, slanted triangles each pass close to many
 inward corners of the same polygon or part, whether their lengths are equal or not. These are the slow

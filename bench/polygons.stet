@@ -8,7 +8,7 @@ import random
 type Spot = (Int, Int)
 type Ring = List<Spot>
 
-type Shape =
+type Figure =
   | disc
   | annulus
   | star
@@ -21,10 +21,10 @@ type Shape =
   | flower
   | chart
 
-// The shapes need a few vertices each, and the largest size takes about 4 GB.
+// The figures need a few vertices each, and the largest size takes about 4 GB.
 type VertexCount = Int where 100 <= it <= 10_000_000
 
-data WrongMesh { shape: Text }
+data WrongMesh { figure: Text }
 
 fn polar(angle: F64, radius: F64) -> Spot {
   (
@@ -99,7 +99,7 @@ fn chart(size: Int) -> Ring {
   List.filled_by(size - 2, i => (i, 1 + rng.below(1_000_000_000))) + [(size - 3, 0), (0, 0)]
 }
 
-fn Shape.rings(self, size: Int) -> List<Ring> {
+fn Figure.rings(self, size: Int) -> List<Ring> {
   match self {
     :disc => [circle(size, 1e15)]
     :annulus => [circle(size / 2, 1e15), circle(size / 2, 6e14)]
@@ -150,13 +150,13 @@ fn main() -> u8 {
     return 2
   }
 
-  for shape in Shape.all {
-    rings = shape.rings(size)
+  for figure in Figure.all {
+    rings = figure.rings(size)
     start = Clock.monotonic()
     mesh = earclip.triangulate(rings[0], rings[1..], spot => spot)
     elapsed = Clock.monotonic() - start
-    if not fills(mesh, rings) { fail WrongMesh { shape: shape.name } }
-    Console.print("{shape.name.pad_end(14)}{mesh.triangles.size} triangles in {elapsed.ms()} ms")
+    if not fills(mesh, rings) { fail WrongMesh { figure: figure.name } }
+    Console.print("{figure.name.pad_end(14)}{mesh.triangles.size} triangles in {elapsed.ms()} ms")
   }
 
   0

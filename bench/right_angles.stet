@@ -1,5 +1,6 @@
-// Times both calls on a large, plain outline, with straight runs kept and skipped. It checks each
-// mesh's size and area, and that it came in time. Its argument is the outline's name.
+// Times both calls on a large figure that's made of level and upright edges, with straight runs
+// kept and skipped. It checks each mesh's size and area, and that it came in time. Its argument is
+// the figure's name.
 
 import earclip { Mesh }
 
@@ -11,7 +12,7 @@ type Fault = wrong_mesh | too_slow
 const time_limit = 10s
 
 // The counts are of triangles, with straight runs kept and skipped.
-table Outline    | kept: Int | skipped: Int | area: Int {
+table Figure     | kept: Int | skipped: Int | area: Int {
   strip          | 200_001   | 200_000      | 150_000
   staircase      | 200_000   | 200_000      | 5_000_150_000
   wide_staircase | 200_000   | 200_000      | 15_000_450_000
@@ -19,7 +20,7 @@ table Outline    | kept: Int | skipped: Int | area: Int {
   square_spiral  | 999_998   | 999_998      | 500_005_999_988
 }
 
-fn Outline.ring(self) -> Ring {
+fn Figure.ring(self) -> Ring {
   match self {
     :strip => strip(100_000)
     :staircase => staircase(100_000)
@@ -70,36 +71,36 @@ fn double_area(a: Spot, b: Spot, c: Spot) -> Int {
   (b.0 - a.0) * (c.1 - a.1) - (b.1 - a.1) * (c.0 - a.0)
 }
 
-fn time_call(outline: Outline, call: Call, skip_straight_runs: Bool) {
-  ring = outline.ring()
+fn time_call(figure: Figure, call: Call, skip_straight_runs: Bool) {
+  ring = figure.ring()
   start = Clock.monotonic()
   mesh = call.mesh(ring, skip_straight_runs)
   elapsed = Clock.monotonic() - start
   runs = if skip_straight_runs { "skipped" } else { "kept" }
-  Console.print("{outline} by {call}, with runs {runs}: {elapsed.ms()} ms")
+  Console.print("{figure} by {call}, with runs {runs}: {elapsed.ms()} ms")
 
-  count = if skip_straight_runs { outline.skipped } else { outline.kept }
+  count = if skip_straight_runs { figure.skipped } else { figure.kept }
   areas = mesh.triangles.map(([a, b, c]) => double_area(ring[a], ring[b], ring[c]))
-  if areas.size != count or areas.any(area => area <= 0) or areas.sum() != 2 * outline.area {
+  if areas.size != count or areas.any(area => area <= 0) or areas.sum() != 2 * figure.area {
     fail Fault.wrong_mesh
   }
 
   if elapsed >= time_limit { fail Fault.too_slow }
 }
 
-fn requested_outline() -> Outline? {
+fn requested_figure() -> Figure? {
   [name] = Env.args() else return none
-  Outline.from_name(try name.utf8())
+  Figure.from_name(try name.utf8())
 }
 
 fn main() -> u8 {
-  outline = requested_outline() else {
-    Log.line("give one of {Outline.all}")
+  figure = requested_figure() else {
+    Log.line("give one of {Figure.all}")
     return 2
   }
 
   for call in Call.all {
-    for skip_straight_runs in [false, true] { time_call(outline, call, skip_straight_runs) }
+    for skip_straight_runs in [false, true] { time_call(figure, call, skip_straight_runs) }
   }
 
   0
