@@ -2,30 +2,25 @@
 // layout, and how many squares to lay out.
 
 import earclip { Part, Shape }
+import ./common { Fault, Ring, double_area, fills, square_at, timed }
 
-type Spot = (Int, Int)
-type Ring = List<Spot>
 type Layout = grid | checkerboard | frames | nested | nested_diamonds | nested_wide
 
 // Some layouts pair their squares up, and the largest count takes about 1 GB.
 type SquareCount = Int where 2 <= it <= 1_000_000 and it % 2 == 0
 
-data WrongShape { layout: Text }
-
-fn square(x: Int, y: Int, reach: Int) -> Ring {
-  [(x - reach, y - reach), (x + reach, y - reach), (x + reach, y + reach), (x - reach, y + reach)]
-}
+fn square_around(x: Int, y: Int, reach: Int) -> Ring { square_at(x - reach, y - reach, 2 * reach) }
 
 fn Layout.rings(self, count: Int) -> List<Ring> {
   across = count.isqrt()
   List.filled_by(count, i => match self {
-    :grid => square(3 * (i % across), 3 * (i / across), 1)
-    :checkerboard => square(4 * (i % across) + 2 * (i / across % 2), 2 * (i / across), 1)
-    :frames => square(5 * (i / 2 % across), 5 * (i / 2 / across), 1 + i % 2)
-    :nested => square(0, 0, i + 1)
-    :nested_diamonds => square(0, 0, i + 1).map(((x, y)) => (x - y, x + y))
+    :grid => square_around(3 * (i % across), 3 * (i / across), 1)
+    :checkerboard => square_around(4 * (i % across) + 2 * (i / across % 2), 2 * (i / across), 1)
+    :frames => square_around(5 * (i / 2 % across), 5 * (i / 2 / across), 1 + i % 2)
+    :nested => square_around(0, 0, i + 1)
+    :nested_diamonds => square_around(0, 0, i + 1).map(((x, y)) => (x - y, x + y))
     // These are too wide for a difference to fit in an Int, which takes slower arithmetic.
-    :nested_wide => square(0, 0, i + 1).map(((x, y)) => (x + x.sign() * (1 << 62), y))
+    :nested_wide => square_around(0, 0, i + 1).map(((x, y)) => (x + x.sign() * (1 << 62), y))
   })
 }
 
@@ -42,24 +37,12 @@ fn Layout.parts(self, count: Int) -> List<Part> {
   })
 }
 
-fn double_area(ring: [Spot]) -> i128 {
-  var total = i128(0)
-  for index, a in ring {
-    b = ring[(index + 1) % ring.size]
-    total += i128(a.0) * b.1 - i128(a.1) * b.0
-  }
-
-  total
-}
-
 // The rings all wind counterclockwise.
-fn fills(shape: Shape, rings: [Ring]) -> Bool {
+fn fills_each_part(shape: Shape, rings: [Ring]) -> Bool {
   spots = rings.flat_map(ring => ring)
   shape.parts.all(part => {
-    triangles = shape.mesh.triangles[part.start..part.end]
-    areas = triangles.map(([a, b, c]) => double_area([spots[a], spots[b], spots[c]]))
-    in_holes = part.holes.sum(hole => double_area(rings[hole]))
-    areas.all(area => area > 0) and areas.sum() == double_area(rings[part.outer_ring]) - in_holes
+    area = double_area(rings[part.outer_ring]) - part.holes.sum(hole => double_area(rings[hole]))
+    fills(shape.mesh.triangles[part.start..part.end], spots, area)
   })
 }
 
@@ -75,11 +58,9 @@ fn main() -> u8 {
   }
 
   rings = layout.rings(count)
-  start = Clock.monotonic()
-  shape = earclip.triangulate_shape(rings, spot => spot)
-  elapsed = Clock.monotonic() - start
-  if shape.parts != layout.parts(count) or not fills(shape, rings) {
-    fail WrongShape { layout: layout.name }
+  (shape, elapsed) = timed(() => earclip.triangulate_shape(rings, spot => spot))
+  if shape.parts != layout.parts(count) or not fills_each_part(shape, rings) {
+    fail Fault.wrong_answer(layout.name)
   }
 
   Console.print("{layout.name.pad_end(16)}{shape.parts.size} parts in {elapsed.ms()} ms")

@@ -4,9 +4,7 @@
 import earclip { Mesh }
 import math { tau }
 import random
-
-type Spot = (Int, Int)
-type Ring = List<Spot>
+import ./common { Fault, Ring, Spot, double_area, fills, square_at, timed }
 
 type Figure =
   | disc
@@ -24,8 +22,6 @@ type Figure =
 // The figures need a few vertices each, and the largest size takes about 4 GB.
 type VertexCount = Int where 100 <= it <= 10_000_000
 
-data WrongMesh { figure: Text }
-
 fn polar(angle: F64, radius: F64) -> Spot {
   (
     (radius * angle.cos()).to_int() else panic("in range"),
@@ -35,10 +31,6 @@ fn polar(angle: F64, radius: F64) -> Spot {
 
 fn circle(size: Int, radius: F64) -> Ring {
   List.filled_by(size, i => polar(tau * F64(i) / F64(size), radius))
-}
-
-fn square(x: Int, y: Int, side: Int) -> Ring {
-  [(x, y), (x + side, y), (x + side, y + side), (x, y + side)]
 }
 
 // Thin spikes of random lengths, each of which passes close to the ends of many others.
@@ -65,10 +57,10 @@ fn sieve(size: Int, jitter: Int) -> List<Ring> {
   var rng = random.new(2)
   across = (size / 4).isqrt()
   holes = List.filled_by(across * across, i => {
-    square(100 * (i % across) + rng.below(jitter), 100 * (i / across) + rng.below(jitter), 9)
+    square_at(100 * (i % across) + rng.below(jitter), 100 * (i / across) + rng.below(jitter), 9)
   })
 
-  [square(-100, -100, 100 * across + 200)] + holes
+  [square_at(-100, -100, 100 * across + 200)] + holes
 }
 
 // Long teeth with a hole in each, so that nearly every short bridge is blocked by a wall.
@@ -115,28 +107,11 @@ fn Figure.rings(self, size: Int) -> List<Ring> {
   }
 }
 
-fn double_area(ring: [Spot]) -> i128 {
-  var total = i128(0)
-  for index, a in ring {
-    b = ring[(index + 1) % ring.size]
-    total += i128(a.0) * b.1 - i128(a.1) * b.0
-  }
-
-  total
-}
-
-fn fills(mesh: Mesh, rings: [Ring]) -> Bool {
+fn is_right(mesh: Mesh, rings: [Ring]) -> Bool {
   spots = rings.flat_map(ring => ring)
-  var area_left = double_area(rings[0]).abs()
-  for hole in rings[1..] { area_left -= double_area(hole).abs() }
-  for [a, b, c] in mesh.triangles {
-    area = double_area([spots[a], spots[b], spots[c]])
-    if area <= 0 { return false }
-    area_left -= area
-  }
-
+  area = double_area(rings[0]).abs() - rings[1..].sum(hole => double_area(hole).abs())
   open_sides = mesh.neighbors.sum(sides => sides.count(neighbor => neighbor is none))
-  area_left == 0 and open_sides == spots.size
+  fills(mesh.triangles, spots, area) and open_sides == spots.size
 }
 
 fn requested_size() -> VertexCount? {
@@ -152,10 +127,8 @@ fn main() -> u8 {
 
   for figure in Figure.all {
     rings = figure.rings(size)
-    start = Clock.monotonic()
-    mesh = earclip.triangulate(rings[0], rings[1..], spot => spot)
-    elapsed = Clock.monotonic() - start
-    if not fills(mesh, rings) { fail WrongMesh { figure: figure.name } }
+    (mesh, elapsed) = timed(() => earclip.triangulate(rings[0], rings[1..], spot => spot))
+    if not is_right(mesh, rings) { fail Fault.wrong_answer(figure.name) }
     Console.print("{figure.name.pad_end(14)}{mesh.triangles.size} triangles in {elapsed.ms()} ms")
   }
 

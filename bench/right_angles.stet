@@ -1,13 +1,8 @@
-// Times both calls on a large figure that's made of level and upright edges, with straight runs
+// Times both calls on a large figure whose corners are nearly all right angles, with straight runs
 // kept and skipped. It checks each mesh's size and area, and that it came in time. Its argument is
 // the figure's name.
 
-import earclip { Mesh }
-
-type Spot = (Int, Int)
-type Ring = List<Spot>
-type Call = triangulate | triangulate_shape
-type Fault = wrong_mesh | too_slow
+import ./common { Call, Fault, Ring, fills, timed }
 
 const time_limit = 10s
 
@@ -60,32 +55,18 @@ fn spiral_wall(laps: Int, first: Int) -> Ring {
   wall
 }
 
-fn Call.mesh(self, ring: Ring, skip_straight_runs: Bool) -> Mesh {
-  match self {
-    :triangulate => earclip.triangulate(ring, [], spot => spot, skip_straight_runs)
-    :triangulate_shape => earclip.triangulate_shape([ring], spot => spot, skip_straight_runs).mesh
-  }
-}
-
-fn double_area(a: Spot, b: Spot, c: Spot) -> Int {
-  (b.0 - a.0) * (c.1 - a.1) - (b.1 - a.1) * (c.0 - a.0)
-}
-
 fn time_call(figure: Figure, call: Call, skip_straight_runs: Bool) {
   ring = figure.ring()
-  start = Clock.monotonic()
-  mesh = call.mesh(ring, skip_straight_runs)
-  elapsed = Clock.monotonic() - start
+  (mesh, elapsed) = timed(() => call.mesh(ring, skip_straight_runs))
   runs = if skip_straight_runs { "skipped" } else { "kept" }
   Console.print("{figure} by {call}, with runs {runs}: {elapsed.ms()} ms")
 
   count = if skip_straight_runs { figure.skipped } else { figure.kept }
-  areas = mesh.triangles.map(([a, b, c]) => double_area(ring[a], ring[b], ring[c]))
-  if areas.size != count or areas.any(area => area <= 0) or areas.sum() != 2 * figure.area {
-    fail Fault.wrong_mesh
+  if mesh.triangles.size != count or not fills(mesh.triangles, ring, 2 * figure.area) {
+    fail Fault.wrong_answer(figure.name)
   }
 
-  if elapsed >= time_limit { fail Fault.too_slow }
+  if elapsed >= time_limit { fail Fault.too_slow(figure.name) }
 }
 
 fn requested_figure() -> Figure? {

@@ -1,32 +1,15 @@
 // Times both calls on a square that has a vertex at every unit step, skipping its straight runs,
 // and checks that they give two triangles. Its argument is the square's side.
 
-import earclip { Mesh }
-
-type Spot = (Int, Int)
+import ./common { Call, Fault, Ring, timed }
 
 // The largest side makes ten million vertices.
 type Side = Int where 1 <= it <= 2_500_000
 
-data WrongMesh { call: Text }
-
 // It goes counterclockwise from (0, 0).
-fn traced_square(side: Int) -> List<Spot> {
+fn traced_square(side: Int) -> Ring {
   half = List.filled_by(2 * side, step => (min(step, side), max(step - side, 0)))
   half + half.map(((x, y)) => (side - x, side - y))
-}
-
-fn time_call(
-  call: Str,
-  side: Int,
-  make_mesh: fn() -> Mesh fails earclip.Problem | earclip.ShapeProblem,
-) {
-  start = Clock.monotonic()
-  mesh = make_mesh()
-  elapsed = Clock.monotonic() - start
-  used = Set.of(mesh.triangles.flat_map(triangle => triangle)).keys().sorted()
-  if mesh.triangles.size != 2 or used != [0, side, 2 * side, 3 * side] { fail WrongMesh { call } }
-  Console.print("{call.pad_end(19)}{4 * side} vertices in {elapsed.ms()} ms")
 }
 
 fn requested_side() -> Side? {
@@ -41,13 +24,15 @@ fn main() -> u8 {
   }
 
   ring = traced_square(side)
-  time_call("triangulate", side, () => {
-    earclip.triangulate(ring, [], spot => spot, skip_straight_runs: true)
-  })
+  for call in Call.all {
+    (mesh, elapsed) = timed(() => call.mesh(ring, skip_straight_runs: true))
+    used = Set.of(mesh.triangles.flat_map(triangle => triangle)).keys().sorted()
+    if mesh.triangles.size != 2 or used != [0, side, 2 * side, 3 * side] {
+      fail Fault.wrong_answer(call.name)
+    }
 
-  time_call("triangulate_shape", side, () => {
-    earclip.triangulate_shape([ring], spot => spot, skip_straight_runs: true).mesh
-  })
+    Console.print("{call.name.pad_end(19)}{ring.size} vertices in {elapsed.ms()} ms")
+  }
 
   0
 }
