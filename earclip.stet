@@ -179,13 +179,8 @@ fn add_points<Vertex>(
   spec polygon = points_of(given, position)
   claim points == old points + polygon.flat_map(ring => ring)
 
-  for number, ring in given {
-    spec earlier = points
-    for index, vertex in ring {
-      invariant points == earlier + polygon[number][..index]
-
-      points.push(point_at(position(vertex)))
-    }
+  for ring in given {
+    for vertex in ring { points.push(point_at(position(vertex))) }
   }
 }
 

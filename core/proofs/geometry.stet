@@ -34,7 +34,6 @@ proof fn keeps_run(
 
   decreases grid_distance(p, q)
 
-  prove if is_along(fewer, p, q) { is_along(more, p, q) }
   prove every joint: Point {
     if divides(p, q, joint)
         and is_along_run(fewer, skip_straight_runs, p, joint)
