@@ -1,10 +1,10 @@
 // Cuts a polygon with holes, or a shape of loose rings, into triangles that index the caller's own
 // vertices.
 //
-// Both calls read the points, trace the rings into an outline, audit it, and fill it. They differ
-// in what they know. A polygon says which rings are holes, so the sweep only has to confirm that,
-// and the area is known from the start. Loose rings are nested by the sweep, so their parts can
-// only be listed and audited afterward.
+// Both calls read the points, trace the rings into an outline, audit it, and fill it. What differs
+// is what they're told. A polygon says which rings are holes, so the sweep only confirms that, and
+// the outline's area can be audited before any cutting. Loose rings first lose any of one point,
+// and are then nested by the sweep. Their areas are audited last, since each part has its own.
 
 pub module
 
