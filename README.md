@@ -1,10 +1,21 @@
 # earclip
-Cuts a polygon with holes into triangles that index your own vertices, and tells you which triangles
-share an edge. It joins each hole to the boundary by a bridge, and then snips off ears, always taking
-the one whose smallest angle is largest. It can also fill a whole shape from loose rings, such as a
-glyph or a map, and work out which of them are holes.
+Graphics hardware draws only triangles, so a filled shape, such as a letter or a lake on a map, has to
+be cut into triangles before it can be drawn. This Stet package does the cutting. You give it the points
+around a shape and around any holes, with whole-number coordinates, and it returns triangles that fill
+the shape exactly. Their corners are your own points, and it also tells you which triangles share an
+edge.
 
-Add it to a program with `stet add PATH/TO/earclip shapes/earclip`, and call `triangulate`:
+## A first example
+Run these commands in the folder that holds this package, which is taken to be named `earclip`. They
+make a new program, and add the package to it.
+
+```sh
+stet new garden tool empty
+cd garden
+stet add ../earclip shapes/earclip
+```
+
+Replace src/main.stet with this program, which cuts up a square lawn that has a triangular pond in it.
 
 ```stet
 import shapes/earclip
@@ -14,30 +25,49 @@ data Pin { east: Int, north: Int }
 fn pin(east: Int, north: Int) -> Pin { Pin { east, north } }
 
 fn main() {
-  boundary: List<Pin> = [pin(0, 0), pin(9, 0), pin(9, 9), pin(0, 9)]
-  holes: List<List<Pin>> = [[pin(3, 3), pin(6, 3), pin(4, 6)]]
-  mesh = earclip.triangulate(boundary, holes, vertex => (vertex.east, vertex.north))
+  lawn: List<Pin> = [pin(0, 0), pin(9, 0), pin(9, 9), pin(0, 9)]  // These are vertices 0 to 3.
+  pond: List<Pin> = [pin(3, 3), pin(6, 3), pin(4, 6)]             // These are vertices 4 to 6.
+  mesh = earclip.triangulate(lawn, [pond], vertex => (vertex.east, vertex.north))
 
-  // Indexes count through the boundary, and then through each hole.
-  vertices = boundary + holes.flat_map(hole => hole)
-  for number, [a, b, c] in mesh.triangles {
+  for number, corners in mesh.triangles {
     neighbors = mesh.neighbors[number].filter_map(neighbor => neighbor)
-    Console.print("{number}: {vertices[a]}, {vertices[b]}, {vertices[c]}, next to {neighbors}")
+    Console.print("triangle {number} has vertices {corners}, and is next to {neighbors}")
   }
 }
 ```
 
-`mesh.triangles[t]` is three indexes, counterclockwise if y points up, and so clockwise on a screen
-where it points down. `mesh.neighbors[t][s]` is the triangle across the side that starts at
-`mesh.triangles[t][s]`, or none if that side is on the boundary or a hole.
+Then `stet run` prints:
 
-demo/main.stet prints a triangulated fish as SVG:
-`stet build demo/main.stet -o tmp/demo && tmp/demo > tmp/fish.svg`.
+```text
+triangle 0 has vertices [4, 0, 1], and is next to [1, 5]
+triangle 1 has vertices [3, 0, 4], and is next to [0, 2]
+triangle 2 has vertices [3, 4, 6], and is next to [1, 3]
+triangle 3 has vertices [2, 3, 6], and is next to [2, 4]
+triangle 4 has vertices [1, 2, 6], and is next to [3, 6]
+triangle 5 has vertices [5, 4, 1], and is next to [0, 6]
+triangle 6 has vertices [1, 6, 5], and is next to [4, 5]
+```
+
+`triangulate` takes a boundary, a list of holes, and a function that gives a vertex's x and y, so your
+vertices can be of any type. The boundary and each hole is a *ring*, which is a list of vertices whose
+last is joined to its first. Vertices are numbered from 0 through the boundary, and then on through each
+hole.
+
+`mesh.triangles[t]` is the numbers of three vertices. They go counterclockwise if y points up, and so
+clockwise on a screen where it points down. `mesh.neighbors[t][s]` is the triangle across the side that
+starts at `mesh.triangles[t][s]`, or none if that side is on the boundary or a hole.
+
+To see a picture, run this in the package's own folder, and open tmp/fish.svg in a browser.
+
+```sh
+stet build demo/main.stet -o tmp/demo && tmp/demo > tmp/fish.svg
+```
 
 ## Loose rings
-`triangulate_shape` takes one list of rings, in any order, and fills what lies inside an odd number of
-them. A ring that's inside an even number of others is an outer ring. Any other is a hole of the ring
-directly around it. An outer ring, less its holes, is a *part*.
+A font or a map often gives you rings without saying which of them are holes. `triangulate_shape` takes
+one list of such rings, in any order, and fills what lies inside an odd number of them. A ring that's
+inside an even number of others is an outer ring. Any other is a hole of the ring directly around it. An
+outer ring, less its holes, is a *part*.
 
 ```stet
 import shapes/earclip
@@ -55,6 +85,14 @@ fn main() {
     if part.in_hole is some(lake) { Console.print("  and is an island in ring {lake}") }
   }
 }
+```
+
+This prints:
+
+```text
+ring 0, less [], has 2 triangles
+  and is an island in ring 1
+ring 2, less [1], has 8 triangles
 ```
 
 Rings are named by their index in your list. The parts are in the order of their outer rings, each
@@ -78,16 +116,18 @@ import shapes/earclip
 fn main() {
   bar: List<(Int, Int)> = [(0, 0), (1, 0), (2, 0), (2, 1), (1, 1), (0, 1)]
 
-  // Two triangles, and not four. They use vertices 0, 2, 3 and 5.
+  // Each call gives two triangles, and not four.
   mesh = earclip.triangulate(bar, [], spot => spot, skip_straight_runs: true)
   shape = earclip.triangulate_shape([bar], spot => spot, skip_straight_runs: true)
   Console.print("{mesh.triangles} and {shape.mesh.triangles}")
 }
 ```
 
-**This can open a crack beside a shape from another call.** If that shape has a corner at a point that
-this one left out, rounding can leave a hairline between them when they're drawn. So keep it off for
-shapes that must meet others.
+This prints `[[5, 0, 2], [2, 3, 5]] and [[5, 0, 2], [2, 3, 5]]`.
+
+**Skipping runs can open a crack beside a shape from another call.** If that shape has a corner at a
+point that this one left out, rounding can leave a hairline between them when they're drawn. So keep it
+off for shapes that must meet others.
 
 A vertex is on a straight run if its ring goes on through it in exactly the same direction, so the
 slightest bend is a turn. A point that's repeated in a row counts once, and a ring wraps around. A point
@@ -95,7 +135,7 @@ is still used if another ring touches it, or its own ring comes back to it, so n
 call. Indexes still count through all your vertices, and refusals are the same either way.
 
 ## What it accepts
-- Coordinates can be any Int. Rounding only affects which ear or bridge is preferred.
+- Coordinates can be any Int. Rounding only affects which of several valid cuts is preferred.
 - Rings can wind either way, and can touch themselves or each other at points. A pocket that a ring
   closes off by touching itself is outside that ring.
 - A vertex in the middle of another ring's edge is a corner on both sides, even of different parts.
@@ -122,46 +162,57 @@ and the lower of two comes first:
 | `edges_cross(a, b)`, `edges_overlap(a, b)` | As above, in one part or between two |
 | `misplaced_ring(vertex)` | A ring through that point goes around some area backward or twice, or lies partly inside another ring and partly outside it |
 
+Rings can't share a stretch of edge, so regions of a map that share a border need a call each.
+
 **In both calls, `misplaced_ring`'s vertex gives the place of the fault, and may belong to another ring
 that touches there.** It's the first of your vertices at that point. The boundary (0,0) (2,0) (4,0) (4,4)
 (0,4) with the stray hole (2,0) (3,-2) (4,-2) is refused at vertex 1, which is the boundary's. So don't
 drop a ring just because it has that vertex, and look at each ring that goes through the point.
 
+## How it works
+The package first sweeps a line across your rings, to check them and to trace the outline of what has
+to be filled. It joins each hole to the outline around it by a cut that's called a *bridge*. Then it
+snips off one *ear* after another, which is a corner whose triangle holds no other vertex. It always
+takes the ear whose smallest angle is largest, since that avoids thin triangles.
+
+To read the code, start with earclip.stet, which calls each of those steps in core/.
+
 ## Speed
-A million vertices take up to about 10 seconds and up to 400 MB on most of the shapes in bench/polygons.stet, and
-about 20 seconds on a star of thin, random spikes. To time it, run
-`stet build bench/polygons.stet -o tmp/polygons && tmp/polygons 100000`.
+For most shapes, the time grows about in proportion to the number of vertices. A million vertices take
+up to about 10 seconds and 400 MB, and many shapes take much less.
 
-As loose rings, 100,000 squares in a grid, or 50,000 one inside the next, take well under a second. To
-time them, run `stet build bench/loose_rings.stet -o tmp/loose_rings && tmp/loose_rings nested 50000`.
+| Shape | Size | Time | Benchmark | Arguments |
+|-|-|-|-|-|
+| Discs, round spirals, combs and plates full of holes | A million vertices | Up to about 10 s | polygons | `1000000` |
+| Steps along a slant, upright bar charts and square spirals | A million vertices | 1 to 3 s | right_angles | `square_spiral` |
+| A traced square, with `skip_straight_runs` | A million vertices | About 0.25 s | straight_runs | `250000` |
+| Loose squares in a grid | 100,000 rings | Well under 1 s | loose_rings | `grid 100000` |
+| Loose squares, one inside the next | 50,000 rings | Well under 1 s | loose_rings | `nested 50000` |
 
-With `skip_straight_runs`, a traced square of a million vertices takes about a quarter of a second. To
-time it, run `stet build bench/straight_runs.stet -o tmp/straight_runs && tmp/straight_runs 250000`.
-
-Steps along a slant, upright bar charts and square spirals take time about in proportion to their size,
-which is 1 to 3 seconds for a million vertices. To time one by both calls, run
-`stet build bench/right_angles.stet -o tmp/right_angles && tmp/right_angles square_spiral`.
+To time a row, build its benchmark from bench/ and pass it those arguments, as in
+`stet build bench/loose_rings.stet -o tmp/loose_rings && tmp/loose_rings grid 100000`.
 
 **The worst case is quadratic.** It comes when many long, thin, slanted triangles each pass close to many
 inward corners of the same polygon or part, whether their lengths are equal or not. These are the slow
-kinds that we know of, at 100,000 vertices:
+shapes that we know of.
 
-| Shape | Slanted | Level or upright |
-|-|-|-|
-| Packed slivers that pass the ends of others, as in the benchmark's chart | 30 s | 0.25 s |
-| A very thin blade with one finely divided edge that curves slightly inward, which is cut into a fan of slivers | 17 s | 0.15 s |
+| Shape | Size | Slanted | How that grows | Level or upright |
+|-|-|-|-|-|
+| Packed slivers that pass the ends of others, as in a noisy chart | 100,000 vertices | 30 s | Quadratically | 0.25 s |
+| A very thin blade with one finely divided edge that curves slightly inward | 100,000 vertices | 17 s | Quadratically, even if the curve is made of steps | 0.15 s |
+| Packed, long, thin holes whose ends are scattered | 25,000 holes | 6 s | To 70 s for 200,000 holes | 2 to 3 s, which grows in proportion |
+| A star of thin, random spikes | A million vertices | 20 s | Faster than its size | It always slants |
 
-That blade is quadratic with steps along its curve too. The star's time also grows faster than its size.
-But slivers whose inward corners are in straight rows are quick at a slant: turned by 45 degrees, a comb
-of 25,000 equal teeth or a plate with 25,000 equal slots takes under half a second.
-
-Packed, long, thin holes whose ends are scattered are slow to bridge, though that time grows about in
-proportion. 25,000 of them take 2 to 3 seconds upright. Slanted, their ears are slow too, and the time
-grows faster: 25,000 take 6 seconds, and 200,000 take 70.
+A slant isn't slow by itself. Slivers whose inward corners are in straight rows stay quick, so a comb of
+25,000 equal teeth or a plate with 25,000 equal slots takes under half a second when it's turned by 45
+degrees.
 
 ## What's proved, and what's tested
-**Proved** of both calls whenever they return a mesh, with or without `skip_straight_runs`. The proofs
-rely on the checks that are listed next.
+Stet's compiler proves some of the package's rules for every input, and the others are tested on many
+inputs. To repeat both, run `stet prove --thorough` and then `stet test --thorough --scripts`.
+
+**These rules are proved** of both calls whenever they return a mesh, with or without
+`skip_straight_runs`. The proofs rely on the checks that are listed next.
 - Every index is that of one of your vertices, and every triangle winds counterclockwise and isn't
   flat.
 - If the table gives a side a neighbor, that triangle has the same side running the other way, and
@@ -174,8 +225,8 @@ rely on the checks that are listed next.
 
 The test of which way three points turn is also proved to be exact for all coordinates.
 
-**Checked on every call.** If a bug made any of these false, the call would panic, and not return
-a wrong mesh:
+**These rules are checked on every call.** If a bug made any of them false, the call would panic, and
+not return a wrong mesh.
 - Before any cutting, your rings are traced into an outline, which has to be made of closed loops. For
   `triangulate`, it also has to have exactly the polygon's area. The check itself is proved to be exact,
   and it's proved that bridging and snipping then neither lose nor add any area.
@@ -183,7 +234,7 @@ a wrong mesh:
 - For `triangulate_shape`, the areas in each part's range add up exactly to that of the outer ring
   that it names, less those of the holes that it names. This check is proved to be exact too.
 
-**Where the proofs stop.** They don't say that a call returns a mesh, and so don't rule out a wrong
+**The proofs stop there.** They don't say that a call returns a mesh, and so don't rule out a wrong
 refusal or a panic. Nor do they say that invalid rings are refused, and equal areas don't by
 themselves rule out an overlap.
 
@@ -192,7 +243,8 @@ Your own type runs the same code, but the rules aren't proved again for it. They
 `position`, the function that gives a vertex's x and y, only reads that vertex. Your own `stet release`
 does repeat some of the package's inner proofs, which can take half a minute the first time.
 
-**Only tested,** against slow, plain geometry on hand-made and random polygons and shapes:
+**These rules are only tested.** Slow, simple geometry that shares no code with the package judges its
+answers for hand-made and random rings.
 - The triangles cover just what they should, none overlaps another, and every point is used, apart from
   those that are skipped.
 - `skip_straight_runs` leaves out all the points that only mark a run, and no others. The triangles are
