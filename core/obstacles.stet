@@ -73,7 +73,9 @@ fn Obstacles.search(self, a: Point, tip: Point, c: Point, matches: fn(Int) -> Bo
   @tree.any_from(tip, Area.triangle(a, tip, c), matches)
 }
 
-fn Obstacles.is_in(self, index: Int, a: Point, b: Point, c: Point) -> Bool {
+fn Obstacles.is_in(self, index: Int, a: Point, tip: Point, c: Point) -> Bool {
   point = @items[index]?.point else return false
-  point != a and point != b and point != c and triangle_holds(a, b, c, point)
+
+  // The ends of the cut are often obstacles, so they're ruled out before the costlier test.
+  point != a and point != c and triangle_holds(a, tip, c, point) and point != tip
 }
